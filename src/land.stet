@@ -1,0 +1,56 @@
+// The lie of the land, which never changes. Heights are in millimeters above the bedrock.
+
+pub const columns = 24
+pub const rows = 10
+pub const plot_count = columns * rows
+pub const meter = 1000
+
+// Groundwater above this height comes up through the bed of the pool.
+pub const spring_lip = 14 * meter
+
+// Nothing is higher than this, not even the water in the distant hills.
+pub const highest = 60 * meter
+
+pub type Height = Int where 0 <= it <= highest
+pub type Column = Int where 0 <= it < columns
+pub type Row = Int where 0 <= it < rows
+pub type PlotIndex = Int where 0 <= it < plot_count
+
+// Columns run from west to east, and rows from north to south.
+pub data Plot { column: Column, row: Row }
+
+pub type Terrain = hills | gravel | silt | pool_bed
+
+pub const spring = Plot { column: 16, row: 6 }
+
+// Every plot, in the order of their indexes.
+pub const plots: List<Plot> =
+  List.filled_by(plot_count, index => Plot { column: index % columns, row: index / columns })
+
+pub fn Plot.index(self) -> PlotIndex { @row * columns + @column }
+
+// Returns the square of the distance between two plots.
+pub fn Plot.squared_distance(self, other: Plot) -> Int {
+  (@column - other.column).pow(2) + (@row - other.row).pow(2)
+}
+
+pub fn Plot.terrain(self) -> Terrain {
+  if @column == 0 or @row == 0 { return :hills }
+  match @squared_distance(spring) {
+    0..=2 => :pool_bed
+    3..=28 => :silt
+    else => :gravel
+  }
+}
+
+test "each plot is listed at its index" {
+  for index, plot in plots { expect plot.index() == index }
+}
+
+test "hills line the north and the west, and silt surrounds the pool" {
+  expect Plot { column: 0, row: 5 }.terrain() == :hills
+  expect Plot { column: 9, row: 0 }.terrain() == :hills
+  expect Plot { column: 4, row: 4 }.terrain() == :gravel
+  expect Plot { column: 14, row: 6 }.terrain() == :silt
+  expect plots.count(plot => plot.terrain() == :pool_bed) == 9
+}
