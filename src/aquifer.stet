@@ -120,8 +120,10 @@ fn flow(from: Height, to: Height) -> Int {
 fn spread(levels: [Int]) -> List<Int> {
   proved require levels.size == plot_count, every level in levels { 0 <= level <= highest }
   claim result.size == plot_count and result.sum() == levels.sum()
+
   // Each plot gains what comes from its higher neighbors, and loses what goes to its lower ones.
   claim every at in 0..plot_count { result[at] == levels[at] + gain(levels, at, plot_count) }
+
   // So the flow never digs a hollow deeper than the deepest, or piles water above the highest.
   claim every low: Int, high: Int {
     if every level in levels { low <= level <= high } {
