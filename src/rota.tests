@@ -1,0 +1,80 @@
+fn received(turns: [Turn], grove: Int) -> Int { turns.count(turn => turn.grove == grove) }
+fn given(turns: [Turn], well: Int) -> Int { turns.count(turn => turn.well == well) }
+
+test "a shortage is shared, and the odd turn goes to each grove in its week" {
+  requests = List.filled(3, Request { turns: 4, wells: [0] })
+  week = each(0..3)
+  turns = deal([7], requests, week)
+  for grove in 0..3 {
+    expect received(turns, grove) == if grove == week { 3 } else { 2 }
+  }
+}
+
+test "wells that serve the same grove share the pumping" {
+  turns = deal([10, 10], [Request { turns: 6, wells: [0, 1] }], 0)
+  expect given(turns, 0) == 3 and given(turns, 1) == 3
+}
+
+test "a grove with two wells leaves one to the grove that has no other" {
+  turns = deal([5, 4], [Request { turns: 4, wells: [0, 1] }, Request { turns: 5, wells: [0] }], 0)
+  expect received(turns, 0) == 4 and received(turns, 1) == 5
+}
+
+test "a grove with no well gets nothing" {
+  expect deal([9], [Request { turns: 4, wells: [] }], 0).is_empty()
+  expect deal([], [], 5).is_empty()
+}
+
+type Few = Int where 0 <= it <= 6
+
+// Some of four wells, with a bit for each.
+type WellSet = Int where 0 <= it < 16
+
+fn members(set: WellSet) -> List<Size> {
+  var wells = List<Size>()
+  for well in 0..4 {
+    if ((set >> well) & 1) == 1 { wells.push(well) }
+  }
+
+  wells
+}
+
+// The most turns that any rota could give. For each set of wells, that's at most all of their
+// supply plus the wishes of the groves that have some other well, and the least such bound can be
+// met.
+fn most_possible(supplies: [Size], wishes: [(Few, WellSet)], max_turns: Int) -> Int {
+  bounds = List.filled_by(
+    16,
+    set => members(set).sum(well => supplies[well])
+      + wishes.sum(((turns, wells)) => if (wells & ~set) == 0 { 0 } else { min(turns, max_turns) }),
+  )
+  bounds.min() else panic("there are 16")
+}
+
+test "every rota is within the limits, wastes nothing and is fair" (
+  supply: [Few; 4],
+  wishes: List<(Few, WellSet)>,
+  week: u8,
+) {
+  supplies: List<Size> = supply.map(turns => Size(2 * turns))
+  requests = wishes.map(((turns, wells)) => Request { turns, wells: members(wells) })
+  turns = deal(supplies, requests, week)
+
+  expect turns.all(turn => requests[turn.grove].wells.has(turn.well))
+  for well, limit in supplies { expect given(turns, well) <= limit }
+
+  counts = List.filled_by(requests.size, grove => received(turns, grove))
+  for grove, request in requests {
+    expect counts[grove] <= request.turns
+    for other, rival in requests {
+      if rival.wells == request.wells and counts[grove] < request.turns {
+        expect counts[other] <= counts[grove] + 1
+      }
+    }
+  }
+
+  // As many groves as possible get a first turn, then a second, and so on.
+  for round in 1..=6 {
+    expect counts.sum(count => min(count, round)) == most_possible(supplies, wishes, round)
+  }
+}
