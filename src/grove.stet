@@ -1,0 +1,75 @@
+// The date palms in one field.
+import ./climate { weeks_per_season }
+import ./soil { Percent }
+
+pub const max_turns = 6
+
+// Enough for a usual year, but with nothing over to rinse the soil.
+pub const customary_turns = 3
+
+const weeks_per_year = 4 * weeks_per_season
+
+// Palms that get no more than this percentage of their water bear nothing.
+const wilting_percent = 40
+
+// Palms die after this many harvests in a row at which they had no strength.
+const fatal_years = 2
+
+pub type Turns = Int where 0 <= it <= max_turns
+
+pub type Grove {
+  // How many times a week the grove is to be watered.
+  pub turns: Turns = customary_turns,
+  // How many times it was watered last week, if it had been planted by then.
+  pub readonly last_turns: Size? = none,
+  pub readonly weeks_old: Size = 0,
+  pub readonly failed_years: Size = 0,
+  // The water that it has wanted and missed since the last harvest.
+  wanted: Size = 0,
+  missed: Size = 0,
+} where missed <= wanted
+
+pub fn Grove.new(years_old: Size = 0) -> Grove { Grove { weeks_old: years_old * weeks_per_year } }
+
+pub fn Grove.years_old(self) -> Size { @weeks_old / weeks_per_year }
+
+pub fn Grove.is_dead(self) -> Bool { @failed_years >= fatal_years }
+
+// Whether the wells gave it fewer turns last week than it's meant to have.
+pub fn Grove.is_short(self) -> Bool { @last_turns is some(given) and given < @turns }
+
+// Returns how much of a full crop palms of this age can bear.
+pub fn Grove.maturity(self) -> Percent {
+  match @years_old() {
+    0..=2 => 0
+    3 => 40
+    4 => 70
+    else => 100
+  }
+}
+
+// Returns how much of the coming harvest thirst has cost so far.
+pub fn Grove.thirst_damage(self) -> Percent {
+  if @wanted == 0 { return 0 }
+  min(@missed * 100 * 100 / (@wanted * (100 - wilting_percent)), 100)
+}
+
+pub fn Grove.live_week(edit self, turns_given: Size, thirst: Size, drunk: Size) {
+  require drunk <= thirst
+
+  @last_turns = turns_given
+  @weeks_old += 1
+  @wanted += thirst
+  @missed += thirst - drunk
+}
+
+// Returns the baskets picked, of the `full_crop` that grown and healthy palms would bear here.
+pub fn Grove.harvest(edit self, full_crop: Size, salt_damage: Percent) -> Size {
+  claim result <= full_crop
+
+  strength = (100 - @thirst_damage()) * (100 - salt_damage) / 100
+  @failed_years = if strength == 0 { @failed_years + 1 } else { 0 }
+  @missed = 0
+  @wanted = 0
+  (full_crop * @maturity() * strength + 5000) / 10_000
+}
