@@ -30,6 +30,14 @@ test "the water slopes from the hills down to the spring" {
   }
 }
 
+test "even after a run of wet years, water reaches the surface only at the pool" {
+  var aquifer = untouched
+  for _ in 0..4 * 48 { aquifer.pass_week(usual_hill_level + 6 * meter) }
+  for plot in plots {
+    expect (aquifer.level(plot) > plot.ground()) == (plot.terrain() == :pool_bed)
+  }
+}
+
 test "a hollow spreads alike in all four directions" {
   var aquifer = Aquifer.flat(20 * meter)
   _ = aquifer.pump(Plot { column: 8, row: 4 }, 0, 10 * meter)

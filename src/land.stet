@@ -19,7 +19,13 @@ pub type PlotIndex = Int where 0 <= it < plot_count
 // Columns run from west to east, and rows from north to south.
 pub data Plot { column: Column, row: Row }
 
-pub type Terrain = hills | gravel | silt | pool_bed
+// `full_crop` is the baskets of dates that a grown and healthy grove bears there.
+pub table Terrain | title: Str | full_crop: Size {
+  hills           | "Hills"    | 0
+  gravel          | "Gravel"   | 10
+  silt            | "Silt"     | 12
+  pool_bed        | "The pool" | 0
+}
 
 pub const spring = Plot { column: 16, row: 6 }
 
@@ -41,6 +47,15 @@ pub fn Plot.terrain(self) -> Terrain {
     3..=28 => :silt
     else => :gravel
   }
+}
+
+// The ground is a bowl around the pool, with low dunes, and is steeper near the hills.
+pub fn Plot.ground(self) -> Height {
+  if @terrain() == :pool_bed { return spring_lip }
+  bowl = (@squared_distance(spring) * meter * meter).isqrt()
+  foothills = max(6 - min(@column, 2 * @row), 0) * meter / 2
+  dunes = (@column * 7 + @row * 3) % 5 * meter / 10
+  17 * meter + bowl + foothills + dunes
 }
 
 test "each plot is listed at its index" {

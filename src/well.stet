@@ -1,0 +1,48 @@
+// A well, and what it can give.
+import ./land { Height, Plot, meter }
+
+// The water in one watering turn. Three turns a week match a field's thirst over a usual year.
+pub const turn_water = 32
+
+// The most turns that one well can lift in a week.
+pub const max_share = 24
+
+// A well waters fields that are up to this many plots away.
+pub const reach = 3
+
+// Water is fresh down to this height, and saltier from there to the bedrock.
+pub const brackish_level = 13 * meter
+
+pub type Share = Int where 0 <= it <= max_share
+
+pub data Well {
+  bottom: Height,
+  // The most turns that it's allowed to give in a week.
+  share: Share = max_share,
+  // The turns that it gave last week.
+  last_turns: Size = 0,
+}
+
+pub fn reaches(well: Plot, field: Plot) -> Bool {
+  // The 1 rounds the circle out, so that it has no single plots at its tips.
+  well.squared_distance(field) <= reach * reach + 1
+}
+
+// Returns how many whole turns stand in the well when the water is at this level.
+pub fn Well.standing_turns(self, level: Height) -> Size { max(level - @bottom, 0) / turn_water }
+
+// Returns how many turns it can give in a week that begins with the water at this level.
+pub fn Well.supply(self, level: Height) -> Size { min(@share, @standing_turns(level)) }
+
+// Returns the units of salt in one turn of its water.
+pub fn Well.salinity(self) -> Size { 2 + max(brackish_level - @bottom, 0).ceil_div(3 * meter) }
+
+test "a well gives its share, or as much as stands in it" {
+  (level, turns) = each((9000, 0), (10_000, 0), (10_031, 0), (10_100, 3), (15_000, 8))
+  expect Well { bottom: 10_000, share: 8 }.supply(level) == turns
+}
+
+test "deeper water is saltier" {
+  (bottom, salt) = each((25_000, 2), (13_000, 2), (12_999, 3), (7000, 4), (0, 7))
+  expect Well { bottom }.salinity() == salt
+}
