@@ -19,7 +19,7 @@ pub type Turns = Int where 0 <= it <= max_turns
 
 pub type Grove {
   // How many times a week the grove is to be watered.
-  pub turns: Turns = customary_turns,
+  pub readonly turns: Turns = customary_turns,
   // How many times it was watered last week, if it had been planted by then.
   pub readonly last_turns: Size? = none,
   pub readonly weeks_old: Size = 0,
@@ -30,6 +30,8 @@ pub type Grove {
 } where missed <= wanted
 
 pub fn Grove.new(years_old: Size = 0) -> Grove { Grove { weeks_old: years_old * weeks_per_year } }
+
+pub fn Grove.with_turns(self, turns: Turns) -> Grove { Grove { ..self, turns } }
 
 pub fn Grove.years_old(self) -> Size { @weeks_old / weeks_per_year }
 

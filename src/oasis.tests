@@ -5,9 +5,7 @@ const well_plot = Plot { column: 11, row: 5 }
 const field = Plot { column: 12, row: 5 }
 
 fn Oasis.add_grove(edit self, plot: Plot, turns: Turns) {
-  var palms = Grove.new(10)
-  palms.turns = turns
-  @set_site(plot, :grove(palms))
+  @set_site(plot, :grove(Grove.new(10).with_turns(turns)))
 }
 
 fn one_grove(turns: Turns, source: Well = Well { bottom: 15 * meter }) -> Oasis {

@@ -1,0 +1,77 @@
+// What the player can order on a plot, and what it costs in baskets of dates.
+import ./grove { Grove, Turns }
+import ./land { Height, Plot, meter }
+import ./oasis { Oasis, Site }
+import ./well { Share, Well }
+
+pub const planting_cost = 8
+pub const cost_per_meter = 4
+
+// A new well goes at least this far below the water, and each deepening adds this much.
+const first_sump = 2 * meter
+const deepening = 2 * meter
+
+const share_step = 2
+
+// `more` and `less` change a grove's turns or a well's share.
+pub type Order = dig | plant | clear | more | less
+
+pub table Refusal | message: Str {
+  in_hills        | "The hills are solid rock."
+  in_pool         | "The bed of the pool belongs to everyone."
+  occupied        | "That plot is in use. Clear it first."
+  at_bedrock      | "That well is down to the bedrock."
+  already_bare    | "There's nothing here to clear."
+  nothing_to_set  | "Move to a grove or a well to change its turns."
+  at_most         | "That's as many turns as it can take."
+  at_least        | "It has no turns left to take away."
+  too_dear        | "There aren't enough dates in the store to pay for that."
+}
+
+// What an order would leave on its plot.
+pub data Plan { site: Site, cost: Size = 0 }
+
+pub fn plan(place: Oasis, plot: Plot, order: Order) -> Plan {
+  if plot.terrain() == :hills { fail Refusal.in_hills }
+  if plot.terrain() == :pool_bed { fail Refusal.in_pool }
+
+  site = place.site(plot)
+  match order {
+    :dig => match site {
+      :bare | :dead_palms => new_well(plot.ground(), place.aquifer.level(plot))
+      :well(shaft) => deeper_well(shaft)
+      :grove(_) => fail Refusal.occupied
+    }
+    :plant => match site {
+      :bare | :dead_palms => Plan { site: :grove(Grove.new()), cost: planting_cost }
+      :well(_) | :grove(_) => fail Refusal.occupied
+    }
+    :clear => if site is :bare { fail Refusal.already_bare } else { Plan { site: :bare } }
+    :more => Plan { site: adjusted(site, 1) else fail Refusal.at_most }
+    :less => Plan { site: adjusted(site, -1) else fail Refusal.at_least }
+  }
+}
+
+fn new_well(ground: Height, level: Height) -> Plan {
+  depth = (ground - min(level, ground) + first_sump).round_up(meter)
+  bottom = max(ground - depth, 0)
+  Plan { site: :well(Well { bottom }), cost: digging_cost(ground - bottom) }
+}
+
+fn deeper_well(shaft: Well) -> Plan {
+  if shaft.bottom == 0 { fail Refusal.at_bedrock }
+  bottom = max(shaft.bottom - deepening, 0)
+  Plan { site: :well(Well { ..shaft, bottom }), cost: digging_cost(shaft.bottom - bottom) }
+}
+
+fn digging_cost(depth: Size) -> Size { depth.ceil_div(meter) * cost_per_meter }
+
+// Returns none if the setting is already at that end of its range.
+fn adjusted(site: Site, steps: Int) -> Site? {
+  match site {
+    :grove(palms) => Site.grove(palms.with_turns(try Turns.of(palms.turns + steps)))
+    :well(shaft) =>
+      Site.well(Well { ..shaft, share: try Share.of(shaft.share + steps * share_step) })
+    :bare | :dead_palms => fail Refusal.nothing_to_set
+  }
+}
