@@ -1,0 +1,58 @@
+// What a year's dates mean for the families of the village. Amounts are in baskets.
+
+// What a family eats in a year.
+pub const ration = 6
+
+// What caravans pay in a year to water at the pool, if it's at its first size.
+const full_tolls = 20
+
+// One part in this many of the dates that are kept over a year goes bad.
+const spoilage = 10
+
+const max_arrivals = 2
+
+pub data Reckoning { store: Size, families: Size }
+
+pub fn tolls(pool_percent: Size) -> Size { full_tolls * pool_percent / 100 }
+
+// Feeds the families from the year's `income` and the store, and says who's there afterward.
+pub fn reckon(store: Size, families: Size, income: Size) -> Reckoning {
+  // Dates don't come from nowhere.
+  claim result.store <= max(store + income - families * ration, 0)
+
+  // Nobody leaves while the year's income feeds everyone.
+  claim if income >= families * ration { result.families >= families }
+
+  // Nobody settles unless it would have fed them too.
+  claim if result.families > families { result.families * ration <= income }
+
+  food = store - store / spoilage + income
+  need = families * ration
+  if food < need {
+    // Half of the hungry families hold on for another year.
+    hungry = families - food / ration
+    return Reckoning { store: 0, families: families - hungry.ceil_div(2) }
+  }
+
+  left = food - need
+  room = if left >= need / 2 { max(income - need, 0) / ration } else { 0 }
+  Reckoning { store: left, families: families + min(room, max_arrivals) }
+}
+
+test "families settle when there's food to spare, and half a year's in the store" {
+  expect reckon(30, 10, 66) == Reckoning { store: 33, families: 11 }
+  expect reckon(30, 10, 200) == Reckoning { store: 167, families: 12 }
+  expect reckon(30, 10, 65) == Reckoning { store: 32, families: 10 }
+  expect reckon(0, 10, 80) == Reckoning { store: 20, families: 10 }
+}
+
+test "the store covers a bad year, and after that families leave" {
+  expect reckon(50, 10, 15) == Reckoning { store: 0, families: 10 }
+  expect reckon(0, 10, 59) == Reckoning { store: 0, families: 9 }
+  expect reckon(0, 10, 24) == Reckoning { store: 0, families: 7 }
+  expect reckon(0, 1, 0) == Reckoning { store: 0, families: 0 }
+}
+
+test "caravans pay by the size of the pool" {
+  expect tolls(100) == 20 and tolls(50) == 10 and tolls(0) == 0
+}

@@ -1,0 +1,120 @@
+// A whole game: the oasis, the people who live on it, the calendar and the record.
+import ./climate { Season, Weather, weeks_per_season }
+import ./economy
+import ./grove { Grove, Turns }
+import ./land { Plot }
+import ./oasis { Oasis, fields_keep_salt }
+import ./orders { Order, Refusal }
+import ./well { Well }
+
+// The player keeps the water for this many years, and aims to leave this much behind.
+pub const term_years = 40
+pub const goal_families = 30
+pub const goal_pool_percent = 50
+
+pub const first_well = Plot { column: 11, row: 6 }
+
+const first_groves = [
+  Plot { column: 12, row: 5 },
+  Plot { column: 13, row: 5 },
+  Plot { column: 12, row: 7 },
+  Plot { column: 13, row: 7 },
+]
+
+// One year in the village record, as it stood after the harvest.
+pub data Entry {
+  year: Size,
+  weather: Weather,
+  harvest: Size,
+  pool_percent: Size,
+  families: Size,
+  // This is negative if families left.
+  arrivals: Int,
+  groves_lost: Size,
+  turns_pumped: Size,
+  salt_in_fields: Size,
+}
+
+pub type Village {
+  pub readonly seed: Int,
+  pub readonly oasis: Oasis,
+  pub readonly store: Size = 80,
+  pub readonly families: Size = 10,
+  pub readonly seasons_passed: Size = 0,
+  pub readonly record: List<Entry> = [],
+}
+
+pub fn Village.new(seed: Int) -> Village {
+  var place = Oasis.new()
+  place.set_site(first_well, :well(Well { bottom: first_well.ground() - 4 * land.meter }))
+  for plot in first_groves { place.set_site(plot, :grove(Grove.new(years_old: 12))) }
+  Village { seed, oasis: place }
+}
+
+pub fn Village.year(self) -> Size { @seasons_passed / 4 + 1 }
+
+// The season that's about to pass. A year runs from winter to the harvest at the end of autumn.
+pub fn Village.season(self) -> Season { Season.all[@seasons_passed % 4] }
+
+pub fn Village.weather(self) -> Weather { climate.weather(@seed, @year()) }
+
+pub fn Village.is_over(self) -> Bool { @families == 0 or @year() > term_years }
+
+// Carries out an order, and returns what it cost.
+pub fn Village.order(edit self, plot: Plot, order: Order) -> Size {
+  claim if fails { identical(self, old self) }
+  claim if succeeds { result <= old @store and @store == old @store - result }
+
+  // No order gets rid of salt, or finds new water.
+  claim @oasis.soils == old @oasis.soils and identical(@oasis.aquifer, old @oasis.aquifer)
+
+  plan = orders.plan(@oasis, plot, order)
+  if plan.cost > @store { fail Refusal.too_dear }
+  @store -= plan.cost
+  @oasis.set_site(plot, plan.site)
+  plan.cost
+}
+
+pub fn Village.set_all_turns(edit self, turns: Turns) {
+  claim @oasis.soils == old @oasis.soils and identical(@oasis.aquifer, old @oasis.aquifer)
+
+  for (plot, palms) in @oasis.groves() { @oasis.set_site(plot, :grove(palms.with_turns(turns))) }
+}
+
+// This does nothing once the game is over.
+pub fn Village.pass_season(edit self) {
+  claim fields_keep_salt(old @oasis.soils, @oasis.soils)
+
+  if @is_over() { return }
+  for week in 0..weeks_per_season {
+    invariant fields_keep_salt(old @oasis.soils, @oasis.soils)
+
+    @oasis.pass_week(@seasons_passed * weeks_per_season + week, @season(), @weather())
+  }
+
+  if @season() == :autumn { @close_year() }
+  @seasons_passed += 1
+}
+
+fn Village.close_year(edit self) {
+  claim @oasis.soils == old @oasis.soils
+
+  harvest = @oasis.harvest()
+  pool_percent = @oasis.aquifer.pool_percent()
+  after = economy.reckon(@store, @families, harvest.baskets + economy.tolls(pool_percent))
+  pumped_before = @record.sum(entry => entry.turns_pumped)
+  @record.push(Entry {
+    year: @year(),
+    weather: @weather(),
+    harvest: harvest.baskets,
+    pool_percent,
+    families: after.families,
+    arrivals: after.families - @families,
+    groves_lost: harvest.groves_lost,
+    turns_pumped: @oasis.aquifer.pumped / well.turn_water - pumped_before,
+    salt_in_fields: @oasis.soils.sum(field => field.salt),
+  })
+
+  @store = after.store
+  @families = after.families
+}
