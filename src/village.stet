@@ -7,10 +7,8 @@ import ./oasis { Oasis, fields_keep_salt }
 import ./orders { Order, Refusal }
 import ./well { Well }
 
-// The player keeps the water for this many years, and aims to leave this much behind.
+// The player keeps the water for this many years.
 pub const term_years = 40
-pub const goal_families = 30
-pub const goal_pool_percent = 50
 
 pub const first_well = Plot { column: 11, row: 6 }
 
