@@ -1,0 +1,136 @@
+// The oasis from above. The ground reddens where the water under it has fallen, and fields whiten
+// with salt.
+import extra/tui { Frame, Run, Style }
+import ./grove { Grove }
+import ./land { Plot, meter }
+import ./oasis { Oasis }
+import ./paint { Tint }
+import ./soil { Soil }
+import ./well
+
+// The columns to the left of the map, which the cutaway uses for its scale.
+pub const gutter = 3
+
+// The hollow is shaded in bands, like contours. These are the falls at which each begins.
+const contours = [300, 600, 1000, 1500, 2000, 3000, 4000, 6000, 8000, 11_000, 14_000, 18_000]
+
+// How many columns and rows of the screen a plot takes.
+pub data Scale { width: Size, height: Size } where width >= 2 and height >= 1
+
+// Up to two characters, and the style of the whole plot.
+data Tile { glyph: Text, style: Style }
+
+pub fn draw(edit frame: Frame, place: Oasis, cursor: Plot, scale: Scale) {
+  for plot in land.plots {
+    tile = tile_for(place, plot, cursor)
+    style = if plot == cursor { cursor_style() } else { tile.style }
+    (left, top) = (gutter + plot.column * scale.width, plot.row * scale.height)
+    for row in 0..scale.height { frame.put(left, top + row, " ".repeat(scale.width), style) }
+    frame.put(left + (scale.width - 2) / 2, top + scale.height / 2, tile.glyph, style)
+  }
+
+  draw_pool(edit frame, place.aquifer.pool_percent(), cursor, scale)
+  frame.put(1, cursor.row * scale.height + scale.height / 2, "▸", Style { bold: true })
+}
+
+// Reversed, so that it shows on a terminal without color too.
+fn cursor_style() -> Style {
+  Style { ..paint.gold.on(paint.ink), reverse: true, bold: true }
+}
+
+fn tile_for(place: Oasis, plot: Plot, cursor: Plot) -> Tile {
+  match plot.terrain() {
+    :hills => return Tile { glyph: hill_glyph(plot), style: paint.gravel.on(paint.rock) }
+    :pool_bed => return Tile { glyph: "", style: paint.mud.with_text() }
+    :gravel | :silt => {}
+  }
+
+  ground = salted(ground_tint(place, plot), place.soil(plot))
+  match place.site(plot) {
+    :grove(palms) => grove_tile(palms, place.soil(plot))
+    :well(shaft) if shaft.standing_turns(place.aquifer.level(plot)) == 0 => {
+      Tile { glyph: "><", style: Style { ..paint.chalk.on(paint.alarm), bold: true } }
+    }
+    :well(_) => Tile { glyph: "()", style: Style { ..paint.chalk.on(paint.water), bold: true } }
+    :dead_palms => Tile { glyph: "†", style: ground.with_text() }
+    :bare if place.site(cursor) is :well(_) and well.reaches(cursor, plot) => {
+      Tile { glyph: "∘", style: ground.with_text() }
+    }
+    :bare => Tile { glyph: texture(plot), style: ground.toward(paint.ink, 35).on(ground) }
+  }
+}
+
+fn hill_glyph(plot: Plot) -> Str {
+  if (plot.column + plot.row) % 3 == 1 { "^^" } else { "/\\" }
+}
+
+fn texture(plot: Plot) -> Str {
+  if plot.terrain() != :gravel { return "" }
+  if (plot.column + plot.row) % 2 == 0 { "." } else { "" }
+}
+
+fn ground_tint(place: Oasis, plot: Plot) -> Tint {
+  base = if plot.terrain() == :silt { paint.silt } else { paint.gravel }
+  shaded(base, place.aquifer.fall(plot))
+}
+
+// The first seven bands turn the ground red, and the rest darken it.
+fn shaded(base: Tint, fall: Int) -> Tint {
+  band = contours.count(contour => fall >= contour)
+  base.toward(paint.hollow, band * 100 / 7).toward(paint.abyss, (band - 7) * 100 / 5)
+}
+
+pub fn salted(base: Tint, field: Soil) -> Tint {
+  base.toward(paint.chalk, (field.salt - soil.harmless_salt / 2) * 100 / (soil.barren_salt * 2 / 3))
+}
+
+pub fn palm_glyph(palms: Grove) -> Str {
+  if palms.maturity() == 0 { "v" } else { "Ψ" }
+}
+
+fn grove_tile(palms: Grove, field: Soil) -> Tile {
+  Tile {
+    glyph: palm_glyph(palms) + if palms.is_short() { "!" } else { "{palms.turns}" },
+    style: Style { ..salted(paint.leaf, field).with_text(), bold: true },
+  }
+}
+
+// The pool covers its share of the cells of its bed, from the middle outward.
+fn draw_pool(edit frame: Frame, percent: Int, cursor: Plot, scale: Scale) {
+  (width, height) = (3 * scale.width, 3 * scale.height)
+  var cells = List.filled_by(width * height, at => (at % width, at / width))
+  cells.sort_by(
+    ((x, y)) => ((2 * x + 1 - width) * height).pow(2) + ((2 * y + 1 - height) * width).pow(2)
+  )
+
+  wet_cells = (cells.size * percent).ceil_div(100)
+  for rank, (x, y) in cells {
+    column = (land.spring.column - 1) * scale.width + x
+    row = (land.spring.row - 1) * scale.height + y
+    (glyph, style) = if rank < wet_cells {
+      ("≈", paint.water.toward(paint.chalk, 60).on(paint.water))
+    } else {
+      ("╳", paint.mud.toward(paint.ink, 30).on(paint.mud))
+    }
+
+    is_cursor = column / scale.width == cursor.column and row / scale.height == cursor.row
+    frame.put(gutter + column, row, glyph, if is_cursor { cursor_style() } else { style })
+  }
+}
+
+pub fn legend() -> List<Run> {
+  var runs: List<Run> = [
+    Run { text: "Map", style: Style { bold: true } },
+    Run { text: "  water fallen 0" },
+  ]
+  for fall in [0, 600, 1500, 3 * meter, 6 * meter, 11 * meter, 18 * meter] {
+    runs.push(Run { text: " ", style: shaded(paint.gravel, fall).with_text() })
+  }
+
+  runs.push(Run { text: "18 m  salt " })
+  for step in 0..5 {
+    runs.push(Run { text: "Ψ", style: paint.leaf.toward(paint.chalk, step * 25).with_text() })
+  }
+
+  runs
+}
