@@ -2,6 +2,7 @@
 import extra/term_ui as ui
 import extra/tui { Run, Style }
 import ./app { App }
+import ./cutaway
 import ./land
 import ./map { Scale }
 import ./village { Village }
@@ -68,6 +69,8 @@ fn oasis_page(state: App, scale: Scale) {
       height: :fixed(land.rows * scale.height),
       (edit frame) => map.draw(edit frame, place, state.cursor, scale),
     )
+    caption(cutaway.legend())
+    ui.canvas((edit frame) => cutaway.draw(edit frame, place, state.cursor.row, scale.width))
   })
 }
 

@@ -14,9 +14,9 @@ pub const first_well = Plot { column: 11, row: 6 }
 
 const first_groves = [
   Plot { column: 12, row: 5 },
-  Plot { column: 13, row: 5 },
+  Plot { column: 12, row: 6 },
   Plot { column: 12, row: 7 },
-  Plot { column: 13, row: 7 },
+  Plot { column: 13, row: 6 },
 ]
 
 // One year in the village record, as it stood after the harvest.
