@@ -9,9 +9,13 @@ import ./words
 pub type App {
   pub readonly game: Village,
   pub readonly cursor: Plot = village.first_well,
+  pub readonly lens: Lens = :picture,
   // What came of the last thing that the player did.
   pub readonly notice: Notice = :quiet,
 }
+
+// What the map shows on each plot.
+pub type Lens = picture | fall | salt
 
 pub type Notice = quiet | news(Text) | refusal(Text)
 
@@ -23,6 +27,8 @@ pub fn App.move_cursor(edit self, east: Int, south: Int) {
   row = Row.of(@cursor.row + south) else return
   @cursor = Plot { column, row }
 }
+
+pub fn App.next_lens(edit self) { @lens = Lens.all[(Int(@lens) + 1) % Lens.all.size] }
 
 pub fn App.order(edit self, order: Order) {
   cost = @game.order(@cursor, order) catch refusal {

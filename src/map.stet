@@ -1,6 +1,7 @@
 // The oasis from above. The ground reddens where the water under it has fallen, and fields whiten
 // with salt.
 import extra/tui { Frame, Run, Style }
+import ./app { Lens }
 import ./grove { Grove }
 import ./land { Plot, meter }
 import ./oasis { Oasis }
@@ -20,9 +21,9 @@ pub data Scale { width: Size, height: Size } where width >= 2 and height >= 1
 // Up to two characters, and the style of the whole plot.
 data Tile { glyph: Text, style: Style }
 
-pub fn draw(edit frame: Frame, place: Oasis, cursor: Plot, scale: Scale) {
+pub fn draw(edit frame: Frame, place: Oasis, cursor: Plot, lens: Lens, scale: Scale) {
   for plot in land.plots {
-    tile = tile_for(place, plot, cursor)
+    tile = through(lens, place, plot, tile_for(place, plot, cursor))
     style = if plot == cursor { cursor_style() } else { tile.style }
     (left, top) = (gutter + plot.column * scale.width, plot.row * scale.height)
     for row in 0..scale.height { frame.put(left, top + row, " ".repeat(scale.width), style) }
@@ -60,6 +61,18 @@ fn tile_for(place: Oasis, plot: Plot, cursor: Plot) -> Tile {
   }
 }
 
+// A lens writes a number over a plot's picture, wherever there's something to count.
+fn through(lens: Lens, place: Oasis, plot: Plot, tile: Tile) -> Tile {
+  (amount, tint) = match lens {
+    :picture => return tile
+    :fall => ((place.aquifer.fall(plot) + meter / 2) / meter, ground_tint(place, plot))
+    :salt => (place.soil(plot).salt / 100, salted(paint.leaf, place.soil(plot)))
+  }
+
+  if amount <= 0 or place.site(plot) is :well(_) { return tile }
+  Tile { glyph: if amount > 99 { "++" } else { "{amount}".pad_start(2) }, style: tint.with_text() }
+}
+
 fn hill_glyph(plot: Plot) -> Str {
   if (plot.column + plot.row) % 3 == 1 { "^^" } else { "/\\" }
 }
@@ -95,7 +108,8 @@ fn grove_tile(palms: Grove, field: Soil) -> Tile {
   }
 }
 
-// The pool covers its share of the cells of its bed, from the middle outward.
+// The pool covers its share of the cells of its bed, from the middle outward. Reeds grow in the
+// corners, and wither as it shrinks.
 fn draw_pool(edit frame: Frame, percent: Int, cursor: Plot, scale: Scale) {
   (width, height) = (3 * scale.width, 3 * scale.height)
   var cells = List.filled_by(width * height, at => (at % width, at / width))
@@ -103,14 +117,17 @@ fn draw_pool(edit frame: Frame, percent: Int, cursor: Plot, scale: Scale) {
     ((x, y)) => ((2 * x + 1 - width) * height).pow(2) + ((2 * y + 1 - height) * width).pow(2)
   )
 
-  wet_cells = (cells.size * percent).ceil_div(100)
+  bed_cells = cells.size * 4 / 5
+  wet_cells = (bed_cells * min(percent, 100)).ceil_div(100)
   for rank, (x, y) in cells {
     column = (land.spring.column - 1) * scale.width + x
     row = (land.spring.row - 1) * scale.height + y
     (glyph, style) = if rank < wet_cells {
       ("≈", paint.water.toward(paint.chalk, 60).on(paint.water))
-    } else {
+    } else if rank < bed_cells {
       ("╳", paint.mud.toward(paint.ink, 30).on(paint.mud))
+    } else {
+      ("\"", paint.mud.toward(paint.leaf, percent).on(paint.silt))
     }
 
     is_cursor = column / scale.width == cursor.column and row / scale.height == cursor.row
@@ -118,16 +135,22 @@ fn draw_pool(edit frame: Frame, percent: Int, cursor: Plot, scale: Scale) {
   }
 }
 
-pub fn legend() -> List<Run> {
-  var runs: List<Run> = [
-    Run { text: "Map", style: Style { bold: true } },
-    Run { text: "  water fallen 0" },
-  ]
+pub fn legend(lens: Lens) -> List<Run> {
+  title = Run { text: "Map  ", style: Style { bold: true } }
+  match lens {
+    :picture => [title] + color_key()
+    :fall => [title, Run { text: "meters that the water has fallen" }]
+    :salt => [title, Run { text: "salt in hundreds (over {soil.harmless_salt / 100} does harm)" }]
+  }
+}
+
+fn color_key() -> List<Run> {
+  var runs: List<Run> = [Run { text: "water fallen 0 " }]
   for fall in [0, 600, 1500, 3 * meter, 6 * meter, 11 * meter, 18 * meter] {
     runs.push(Run { text: " ", style: shaded(paint.gravel, fall).with_text() })
   }
 
-  runs.push(Run { text: "18 m  salt " })
+  runs.push(Run { text: " 18 m   salt " })
   for step in 0..5 {
     runs.push(Run { text: "Ψ", style: paint.leaf.toward(paint.chalk, step * 25).with_text() })
   }

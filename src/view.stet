@@ -64,10 +64,10 @@ fn header(game: Village) {
 fn oasis_page(state: App, scale: Scale) {
   place = state.game.oasis
   ui.column(width: :fixed(map.gutter + land.columns * scale.width), height: :fill, () => {
-    caption(map.legend())
+    caption(map.legend(state.lens))
     ui.canvas(
       height: :fixed(land.rows * scale.height),
-      (edit frame) => map.draw(edit frame, place, state.cursor, scale),
+      (edit frame) => map.draw(edit frame, place, state.cursor, state.lens, scale),
     )
     caption(cutaway.legend())
     ui.canvas((edit frame) => cutaway.draw(edit frame, place, state.cursor.row, scale.width))
@@ -94,6 +94,7 @@ fn key_line() {
     ("+/-", "turns"),
     ("space", "season"),
     ("y", "year"),
+    ("v", "view"),
     ("q", "quit"),
   ] {
     runs.push(Run { text: " {key}", style: Style { color: :cyan, bold: true } })
@@ -114,6 +115,7 @@ fn oasis_keys(edit state: App) {
   if is_typed("+=") { state.order(:more) }
   if is_typed("-_") { state.order(:less) }
   if is_typed("a") { state.copy_turns() }
+  if is_typed("v") { state.next_lens() }
   if is_typed(" ") { state.pass_season() }
   if is_typed("y") { state.pass_to_harvest() }
 }

@@ -24,7 +24,7 @@ test "a game opens with one well, four groves and a full pool" {
   screen = screen_after("")
   expect screen.contains("Winter, year 1 of 40 (usual)")
   expect screen.contains("10 families   80 baskets   pool 100%")
-  expect screen.count("()") == 1 and screen.count("Ψ3") == 4 and screen.count("≈") == 18
+  expect screen.count("()") == 1 and screen.count("Ψ3") == 4 and screen.count("≈") == 14
 }
 
 test "digging and planting show on the map, and are paid for" {
@@ -40,8 +40,8 @@ test "a refusal is explained" {
 }
 
 test "turns are set for one grove, or for all" {
-  expect screen_after("lk++-").count("Ψ4") == 1
-  expect screen_after("lk+a").count("Ψ4") == 4
+  expect screen_after("l++-").count("Ψ4") == 1
+  expect screen_after("l+a").count("Ψ4") == 4
 }
 
 test "groves are marked when their well's share is too small" {
@@ -56,7 +56,7 @@ test "Space passes a season, and y goes on to the harvest" {
 }
 
 test "the pool shrinks on the map" {
-  expect screen_after("lk+++a" + "y".repeat(20)).count("≈") < 16
+  expect screen_after("l+++a" + "y".repeat(20)).count("≈") < 13
 }
 
 test "the cursor stops at the edges" {
@@ -68,4 +68,14 @@ test "the cursor stops at the edges" {
 test "a window that's too small says so, and takes no orders" {
   var player = Player.new(each((79, 24), (80, 23)))
   expect player.press("d").contains("needs a window of 80 by 24") and player.state.game.store == 80
+}
+
+test "v shows the fall of the water and then the salt, in numbers" {
+  var player = Player.new()
+  _ = player.press("yyyy")
+  expect player.press("v").contains("meters that the water has fallen")
+  expect player.press("").lines()[8].contains(" 1() 1 1")
+  salt = player.state.game.oasis.soil(land.Plot { column: 12, row: 6 }).salt
+  expect salt / 100 == 11 and player.press("v").lines()[8].contains("()1111")
+  expect player.press("v").count("Ψ3") == 4
 }
