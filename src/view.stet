@@ -5,12 +5,12 @@ import ./app { App }
 import ./cutaway
 import ./land
 import ./map { Scale }
+import ./sidebar
 import ./village { Village }
 import ./words
 
 const min_columns = 80
 const min_rows = 24
-const sidebar_width = 28
 
 // This runs again after every key or timer, so change the state only inside a handler, such as
 // `if ui.is_pressed(…)` or `if ui.every(…)`.
@@ -42,7 +42,7 @@ fn is_typed(chars: Str) -> Bool {
 }
 
 fn scale_for(columns: Size, rows: Size) -> Scale {
-  width = ((columns - sidebar_width - map.gutter - 1) / land.columns).clamp(2, 6)
+  width = ((columns - sidebar.width - map.gutter - 1) / land.columns).clamp(2, 6)
   Scale { width, height: if width >= 3 and rows >= 38 { 2 } else { 1 } }
 }
 
@@ -62,6 +62,13 @@ fn header(game: Village) {
 }
 
 fn oasis_page(state: App, scale: Scale) {
+  ui.row(height: :fill, gap: 1, () => {
+    pictures(state, scale)
+    ui.column(width: :fixed(sidebar.width), () => sidebar.show(state.game, state.cursor))
+  })
+}
+
+fn pictures(state: App, scale: Scale) {
   place = state.game.oasis
   ui.column(width: :fixed(map.gutter + land.columns * scale.width), height: :fill, () => {
     caption(map.legend(state.lens))

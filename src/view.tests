@@ -79,3 +79,24 @@ test "v shows the fall of the water and then the salt, in numbers" {
   expect salt / 100 == 11 and player.press("v").lines()[8].contains("()1111")
   expect player.press("v").count("Ψ3") == 4
 }
+
+// Whether some line has this name and then this value.
+fn has_fact(screen: Str, name: Str, value: Str) -> Bool {
+  screen.lines().any(line => line.contains(name) and line.trim_end().ends_with(" {value}"))
+}
+
+test "the sidebar describes the plot under the cursor" {
+  expect screen_after("").contains("Well, 4.0 m deep")
+  expect has_fact(screen_after(" "), "Gave last week", "12 turns")
+  expect has_fact(screen_after("ly"), "Salt", "288")
+  expect has_fact(screen_after("hh"), "Dig a well", "16 baskets")
+  expect has_fact(screen_after("hhhh"), "Wells in reach", "0")
+  expect screen_after("lllll").contains("The spring feeds it")
+}
+
+test "the sidebar warns of low wells, thirst and salt" {
+  expect not screen_after("y").contains("! ")
+  expect screen_after("x ").contains("! 4 groves short of water")
+  expect screen_after("yyyyyyyy").contains("! 4 groves hurt by salt")
+  expect screen_after("l+++ayyyyyy").contains("! 1 well low or dry")
+}
