@@ -9,10 +9,13 @@ import ./words
 pub type App {
   pub readonly game: Village,
   pub readonly cursor: Plot = village.first_well,
+  pub page: Page = :oasis,
   pub readonly lens: Lens = :picture,
   // What came of the last thing that the player did.
   pub readonly notice: Notice = :quiet,
 }
+
+pub type Page = oasis | record
 
 // What the map shows on each plot.
 pub type Lens = picture | fall | salt

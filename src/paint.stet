@@ -15,6 +15,8 @@ pub const water = Tint { red: 36, green: 124, blue: 204 }
 pub const brine = Tint { red: 44, green: 104, blue: 128 }
 pub const sky = Tint { red: 24, green: 30, blue: 56 }
 pub const frond = Tint { red: 90, green: 210, blue: 100 }
+pub const ripple = Tint { red: 84, green: 170, blue: 240 }
+pub const dates = Tint { red: 222, green: 160, blue: 48 }
 pub const hollow = Tint { red: 196, green: 84, blue: 44 }
 pub const abyss = Tint { red: 70, green: 16, blue: 52 }
 pub const alarm = Tint { red: 220, green: 30, blue: 30 }

@@ -5,6 +5,7 @@ import ./app { App }
 import ./cutaway
 import ./land
 import ./map { Scale }
+import ./record
 import ./sidebar
 import ./village { Village }
 import ./words
@@ -22,10 +23,10 @@ pub fn show(edit state: App) {
       )
     } else {
       header(state.game)
-      oasis_page(state, scale_for(columns, rows))
-      notice_line(state)
-      key_line()
-      oasis_keys(edit state)
+      match state.page {
+        :oasis => oasis_page(edit state, scale_for(columns, rows))
+        :record => record_page(edit state)
+      }
     }
   })
 
@@ -61,11 +62,37 @@ fn header(game: Village) {
   })
 }
 
-fn oasis_page(state: App, scale: Scale) {
+fn oasis_page(edit state: App, scale: Scale) {
   ui.row(height: :fill, gap: 1, () => {
     pictures(state, scale)
-    ui.column(width: :fixed(sidebar.width), () => sidebar.show(state.game, state.cursor))
+    ui.column(width: :fixed(sidebar.width), () => {
+      sidebar.show(state.game, state.cursor)
+      ui.spacer()
+      record.legend()
+      ui.canvas(
+        height: :fixed(6 * scale.height),
+        (edit frame) => record.draw_chart(edit frame, state.game.record),
+      )
+    })
   })
+
+  notice_line(state)
+  key_line("d dig, p plant, +/- turns, space season, y year, v view, r record, q quit")
+  oasis_keys(edit state)
+  time_keys(edit state)
+}
+
+fn record_page(edit state: App) {
+  ui.row(gap: 2, padding: (1, 0), () => {
+    sidebar.heading("The village record")
+    record.legend()
+  })
+
+  ui.canvas(height: :percent(45), (edit frame) => record.draw_chart(edit frame, state.game.record))
+  record.year_list(state.game.record)
+  key_line("↑↓ scroll, space season, y year, r map, q quit")
+  if is_typed("r") or ui.is_pressed(:escape) { state.page = :oasis }
+  time_keys(edit state)
 }
 
 fn pictures(state: App, scale: Scale) {
@@ -93,17 +120,11 @@ fn notice_line(state: App) {
   }
 }
 
-fn key_line() {
+// Takes a list such as "d dig, p plant".
+fn key_line(hints: Str) {
   var runs = List<Run>()
-  for (key, action) in [
-    ("d", "dig"),
-    ("p", "plant"),
-    ("+/-", "turns"),
-    ("space", "season"),
-    ("y", "year"),
-    ("v", "view"),
-    ("q", "quit"),
-  ] {
+  for hint in hints.split_text(", ") {
+    (key, some(action)) = hint.cut(' ') else panic("a hint is a key and an action")
     runs.push(Run { text: " {key}", style: Style { color: :cyan, bold: true } })
     runs.push(Run { text: " {action} " })
   }
@@ -123,6 +144,10 @@ fn oasis_keys(edit state: App) {
   if is_typed("-_") { state.order(:less) }
   if is_typed("a") { state.copy_turns() }
   if is_typed("v") { state.next_lens() }
+  if is_typed("r") { state.page = :record }
+}
+
+fn time_keys(edit state: App) {
   if is_typed(" ") { state.pass_season() }
   if is_typed("y") { state.pass_to_harvest() }
 }

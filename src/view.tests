@@ -100,3 +100,12 @@ test "the sidebar warns of low wells, thirst and salt" {
   expect screen_after("yyyyyyyy").contains("! 4 groves hurt by salt")
   expect screen_after("l+++ayyyyyy").contains("! 1 well low or dry")
 }
+
+test "r opens the record at its latest year, and goes back" {
+  expect screen_after("r").contains("The record begins with the first harvest.")
+  expect screen_after("ry")
+    .contains("    1 usual      48  99%       11    576   1,152  1 family came.")
+  late = screen_after("r" + "y".repeat(30))
+  expect late.contains("\n   30 ") and not late.contains("\n    1 usual")
+  expect screen_after("rr").contains("Cutaway")
+}

@@ -1,0 +1,89 @@
+// The village record, which sets each year's harvest beside the size of the pool.
+import extra/term_ui as ui
+import extra/tui { Frame, Run, Style }
+import ./cutaway { eighths }
+import ./paint
+import ./village { Entry, term_years }
+import ./words
+
+// The columns on each side of the chart, for its two scales.
+const margin = 4
+
+pub fn legend() {
+  ui.styled_text([
+    Run { text: "▇", style: Style { color: paint.dates.color() } },
+    Run { text: " harvest  " },
+    Run { text: "●", style: Style { color: paint.ripple.color() } },
+    Run { text: " pool" },
+  ])
+}
+
+// Shows the whole term if there's room, and otherwise the latest years.
+pub fn draw_chart(edit frame: Frame, entries: [Entry]) {
+  (room, rows) = (frame.columns - 2 * margin, frame.rows - 1)
+  if room < 1 or rows < 1 { return }
+  years = min(room, term_years)
+  bar_width = room / years
+  first = max(entries.size - years, 0)
+  top = max(entries.map(entry => entry.harvest).max() else 0, 1).round_up(50)
+
+  for at in 0..years {
+    left = margin + at * bar_width
+    for row in 0..rows {
+      (glyph, style) = cell(entries.get(first + at), top, rows - 1 - row, rows)
+      frame.put(left, row, glyph.repeat(bar_width), style)
+    }
+
+    year = first + at + 1
+    if year == 1 or year % 5 == 0 { frame.put(left, rows, "{year}", Style { dim: true }) }
+  }
+
+  right = margin + years * bar_width
+  frame.put(0, 0, "{top}".pad_start(margin - 1), Style { color: paint.dates.color() })
+  frame.put(margin - 2, rows - 1, "0", Style { color: paint.dates.color() })
+  frame.put(right, 0, "100%", Style { color: paint.ripple.color() })
+  frame.put(right, rows - 1, "0%", Style { color: paint.ripple.color() })
+}
+
+// `height` counts rows from the bottom of the chart.
+fn cell(year: Entry?, top: Int, height: Int, rows: Int) -> (Text, Style) {
+  entry = year else return (" ", paint.dates.on(paint.sky))
+  filled = ((entry.harvest * rows * 8).ceil_div(top) - height * 8).clamp(0, 8)
+  pool_height = (min(entry.pool_percent, 100) * (rows - 1) + 50) / 100
+  if height != pool_height { return (eighths[filled], paint.dates.on(paint.sky)) }
+  if filled >= 4 { ("●", paint.water.on(paint.dates)) } else { ("●", paint.ripple.on(paint.sky)) }
+}
+
+pub fn year_list(entries: [Entry]) {
+  ui.label(line(["Year", "Rain", "Harvest", "Pool", "Families", "Pumped", "Salt"]), style: Style {
+    bold: true,
+    underline: true,
+  })
+
+  if entries.is_empty() {
+    return ui.column(height: :fill, () => ui.label(" The record begins with the first harvest."))
+  }
+
+  ui.scroll_list("years", entries.size, follows_end: true, at => ui.row(gap: 2, () => {
+    ui.label(entry_line(entries[at]))
+    ui.text(words.events(entries[at]), width: :fill)
+  }))
+}
+
+fn entry_line(entry: Entry) -> Text {
+  line([
+    "{entry.year}",
+    entry.weather.title,
+    "{entry.harvest}",
+    "{entry.pool_percent}%",
+    "{entry.families}",
+    entry.turns_pumped.with_commas(),
+    entry.salt_in_fields.with_commas(),
+  ])
+}
+
+fn line(cells: [Text]) -> Text {
+  var text = ""
+  for at, width in [5, 6, 8, 5, 9, 7, 8] { text.add(cells[at].pad_start(width)) }
+  text
+}

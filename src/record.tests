@@ -1,0 +1,40 @@
+fn entry(year: Size, harvest: Size, pool_percent: Size) -> Entry {
+  Entry {
+    year,
+    weather: :dry,
+    harvest,
+    pool_percent,
+    families: 12,
+    arrivals: -2,
+    groves_lost: 1,
+    turns_pumped: 1500,
+    salt_in_fields: 20_000,
+  }
+}
+
+fn chart(entries: [Entry], years: Int) -> List<Text> {
+  var frame = Frame.new((years + 2 * margin, 5))
+  draw_chart(edit frame, entries)
+  frame.text().lines().map(text => Text(text.trim_end()))
+}
+
+test "harvests are bars, and the pool is a line across them" {
+  entries = [entry(1, 25, 104), entry(2, 60, 66), entry(3, 100, 33), entry(4, 0, 0)]
+  expect chart(entries, 6) == [
+    "100 ● █   100%",
+    "     ●█",
+    "     █●",
+    "  0 ███●  0%",
+    "    1   5",
+  ]
+}
+
+test "a narrow chart shows the latest years" {
+  entries = List.filled_by(12, at => entry(at + 1, if at == 11 { 50 } else { 0 }, 0))
+  expect chart(entries, 4)[0] == " 50    █100%" and chart(entries, 4)[4] == "     10"
+}
+
+test "a year's line has its numbers and its news" {
+  expect entry_line(entry(7, 96, 81)).words().list().join(" ") == "7 dry 96 81% 12 1,500 20,000"
+  expect words.events(entry(7, 96, 81)) == "2 families left. 1 grove died."
+}
