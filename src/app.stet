@@ -1,5 +1,6 @@
 // The state of the interface, and what the player can do to it. This knows nothing about the
 // screen.
+import random
 import ./land { Column, Plot, Row }
 import ./oasis { Site }
 import ./orders { Order }
@@ -22,7 +23,15 @@ pub type Lens = picture | fall | salt
 
 pub type Notice = quiet | news(Text) | refusal(Text)
 
+pub const seed_count = 100_000
+
 pub fn App.new(seed: Int) -> App { App { game: Village.new(seed) } }
+
+// Starts again, with other weather.
+pub fn App.restart(edit self) {
+  var rng = random.new(@game.seed)
+  self = App.new(rng.below(seed_count))
+}
 
 // The cursor stops at the edge of the map.
 pub fn App.move_cursor(edit self, east: Int, south: Int) {
@@ -70,6 +79,11 @@ pub fn App.pass_season(edit self) {
   @notice = :quiet
   if @game.season() == :winter and @game.record.last() is some(entry) {
     @notice = :news("Year {entry.year} gave {entry.harvest} baskets. {words.events(entry)}")
+  }
+
+  if @game.is_over() {
+    @page = :record
+    @notice = :news("Your time as keeper is over. Press n for a new village.")
   }
 }
 

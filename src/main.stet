@@ -18,9 +18,9 @@ data Options is cli.Cli {
 const time_to_stop = 5s
 
 // Takes over the terminal, runs the view until it ends, and then puts the terminal back.
-fn run_on_screen(edit app: App) -> ui.Ending {
+fn run_on_screen(edit state: App) -> ui.Ending {
   (ending, received) = terminal.full_screen(time_to_stop, screen => with ScreenIo = screen.io() {
-    ui.run(edit app, (edit draft, edit provider) => with ui.View = edit provider {
+    ui.run(edit state, (edit draft, edit provider) => with ui.View = edit provider {
       view.show(edit draft)
     })
   })
@@ -32,8 +32,8 @@ fn run_on_screen(edit app: App) -> ui.Ending {
 
 fn main() -> u8 {
   options = cli.read<Options>("oasis") catch e { return cli.report(e) }
-  var app = App.new(options.seed else Random.below(100_000))
-  ending = run_on_screen(edit app) catch e {
+  var state = App.new(options.seed else Random.below(app.seed_count))
+  ending = run_on_screen(edit state) catch e {
     return io.report(1, "oasis: can't use the terminal: {e}")
   }
 

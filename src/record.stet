@@ -1,9 +1,10 @@
 // The village record, which sets each year's harvest beside the size of the pool.
 import extra/term_ui as ui
-import extra/tui { Frame, Run, Style }
+import extra/tui { Color, Frame, Run, Style }
 import ./cutaway { eighths }
 import ./paint
-import ./village { Entry, term_years }
+import ./verdict { goal_families, goal_pool_percent }
+import ./village { Entry, Village, term_years }
 import ./words
 
 // The columns on each side of the chart, for its two scales.
@@ -52,6 +53,30 @@ fn cell(year: Entry?, top: Int, height: Int, rows: Int) -> (Text, Style) {
   pool_height = (min(entry.pool_percent, 100) * (rows - 1) + 50) / 100
   if height != pool_height { return (eighths[filled], paint.dates.on(paint.sky)) }
   if filled >= 4 { ("●", paint.water.on(paint.dates)) } else { ("●", paint.ripple.on(paint.sky)) }
+}
+
+// Shows the goal, and at the end the verdict.
+pub fn standing(game: Village) {
+  if verdict.of(game) is some(judged) {
+    ui.label(judged.title, style: Style {
+      color: if judged == :living { :green } else { :yellow },
+      bold: true,
+    })
+
+    ui.text(judged.story)
+  } else {
+    ui.label("By the end of year {term_years}", style: Style { bold: true })
+  }
+
+  ui.label(" ")
+  goal_line("Families", game.families, goal_families, "")
+  goal_line("Pool", game.oasis.aquifer.pool_percent(), goal_pool_percent, "%")
+  ui.label("Seed {game.seed}", style: Style { dim: true })
+}
+
+fn goal_line(name: Str, value: Int, goal: Int, unit: Str) {
+  (mark, color) = if value >= goal { ("✓", Color.green) } else { ("✗", Color.red) }
+  ui.label("{mark} {name} {value}{unit}, goal {goal}{unit}", style: Style { color })
 }
 
 pub fn year_list(entries: [Entry]) {

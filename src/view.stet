@@ -77,8 +77,14 @@ fn oasis_page(edit state: App, scale: Scale) {
   })
 
   notice_line(state)
-  key_line("d dig, p plant, +/- turns, space season, y year, v view, r record, q quit")
-  oasis_keys(edit state)
+  if state.game.is_over() {
+    key_line("n new village, v view, r record, q quit")
+  } else {
+    key_line("d dig, p plant, +/- turns, space season, y year, v view, r record, q quit")
+    order_keys(edit state)
+  }
+
+  looking_keys(edit state)
   time_keys(edit state)
 }
 
@@ -88,9 +94,14 @@ fn record_page(edit state: App) {
     record.legend()
   })
 
-  ui.canvas(height: :percent(45), (edit frame) => record.draw_chart(edit frame, state.game.record))
+  ui.row(height: :percent(45), gap: 1, () => {
+    ui.canvas((edit frame) => record.draw_chart(edit frame, state.game.record))
+    ui.column(width: :fixed(sidebar.width), () => record.standing(state.game))
+  })
+
   record.year_list(state.game.record)
-  key_line("↑↓ scroll, space season, y year, r map, q quit")
+  next = if state.game.is_over() { "n new village" } else { "space season, y year" }
+  key_line("↑↓ scroll, {next}, r map, q quit")
   if is_typed("r") or ui.is_pressed(:escape) { state.page = :oasis }
   time_keys(edit state)
 }
@@ -132,22 +143,30 @@ fn key_line(hints: Str) {
   ui.styled_text(runs, wraps: false)
 }
 
-fn oasis_keys(edit state: App) {
+fn looking_keys(edit state: App) {
   if ui.is_pressed(:left) or is_typed("h") { state.move_cursor(-1, 0) }
   if ui.is_pressed(:right) or is_typed("l") { state.move_cursor(1, 0) }
   if ui.is_pressed(:up) or is_typed("k") { state.move_cursor(0, -1) }
   if ui.is_pressed(:down) or is_typed("j") { state.move_cursor(0, 1) }
+  if is_typed("v") { state.next_lens() }
+  if is_typed("r") { state.page = :record }
+}
+
+fn order_keys(edit state: App) {
   if is_typed("d") { state.order(:dig) }
   if is_typed("p") { state.order(:plant) }
   if is_typed("x") { state.order(:clear) }
   if is_typed("+=") { state.order(:more) }
   if is_typed("-_") { state.order(:less) }
   if is_typed("a") { state.copy_turns() }
-  if is_typed("v") { state.next_lens() }
-  if is_typed("r") { state.page = :record }
 }
 
 fn time_keys(edit state: App) {
+  if state.game.is_over() {
+    if is_typed("n") { state.restart() }
+    return
+  }
+
   if is_typed(" ") { state.pass_season() }
   if is_typed("y") { state.pass_to_harvest() }
 }

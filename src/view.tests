@@ -109,3 +109,17 @@ test "r opens the record at its latest year, and goes back" {
   expect late.contains("\n   30 ") and not late.contains("\n    1 usual")
   expect screen_after("rr").contains("Cutaway")
 }
+
+test "the record shows the goal, and n does nothing until the end" {
+  screen = screen_after("yrn")
+  expect screen.contains("✗ Families 11, goal 28") and screen.contains("✓ Pool 99%, goal 40%")
+}
+
+test "the game ends with a verdict, takes no more orders, and can be played again" {
+  var player = Player.new()
+  expect player.press("dl+a" + "y".repeat(40)).contains("A quiet pool")
+  finished = player.state.game
+  expect player.press("rx+jjp y").contains("Your time as keeper is over.")
+  expect player.state.game == finished
+  expect player.press("n").contains("Winter, year 1 ") and player.state.game.seed != finished.seed
+}
