@@ -14,6 +14,8 @@ pub type App {
   pub readonly lens: Lens = :picture,
   // What came of the last thing that the player did.
   pub readonly notice: Notice = :quiet,
+  // The game and the cursor as they were before each of this season's orders.
+  before_orders: List<(Village, Plot)> = [],
 }
 
 pub type Page = oasis | record
@@ -43,11 +45,13 @@ pub fn App.move_cursor(edit self, east: Int, south: Int) {
 pub fn App.next_lens(edit self) { @lens = Lens.all[(Int(@lens) + 1) % Lens.all.size] }
 
 pub fn App.order(edit self, order: Order) {
+  before = copy @game
   cost = @game.order(@cursor, order) catch refusal {
     @notice = :refusal(refusal.message)
     return
   }
 
+  @before_orders.push((before, @cursor))
   @notice = :news(outcome(order, @cursor, @game.oasis.site(@cursor), cost))
 }
 
@@ -59,7 +63,7 @@ fn outcome(order: Order, plot: Plot, site: Site, cost: Size) -> Text {
     :grove(_) if order == :plant =>
       "Planted palms, for {cost} baskets. They'll bear in three years."
     :grove(palms) => "This grove is to have {words.turns(palms.turns)} a week."
-    :bare | :dead_palms => "Cleared the plot."
+    :bare | :dead_palms => "Cleared the plot. Press u if that was a slip."
   }
 }
 
@@ -70,11 +74,24 @@ pub fn App.copy_turns(edit self) {
     return
   }
 
+  @before_orders.push((@game, @cursor))
   @game.set_all_turns(palms.turns)
   @notice = :news("Every grove is to have {words.turns(palms.turns)} a week.")
 }
 
+pub fn App.undo(edit self) {
+  (game, cursor) = @before_orders.pop() else {
+    @notice = :refusal("Only this season's orders can be taken back.")
+    return
+  }
+
+  @game = game
+  @cursor = cursor
+  @notice = :news("Took that order back.")
+}
+
 pub fn App.pass_season(edit self) {
+  @before_orders.clear()
   @game.pass_season()
   @notice = :quiet
   if @game.season() == :winter and @game.record.last() is some(entry) {

@@ -123,3 +123,13 @@ test "the game ends with a verdict, takes no more orders, and can be played agai
   expect player.state.game == finished
   expect player.press("n").contains("Winter, year 1 ") and player.state.game.seed != finished.seed
 }
+
+test "u takes back this season's orders, one at a time" {
+  var player = Player.new()
+  _ = player.press("dl+axjjpp")
+  expect player.press("u").contains("72 baskets")
+  expect player.press("u").count("Ψ4") == 4 and player.state.cursor.row == 6
+  _ = player.press("uuu")
+  expect player.state.game == Village.new(1)
+  expect screen_after("d u").contains("Only this season's orders")
+}
