@@ -11,6 +11,7 @@ pub type App {
   pub readonly game: Village,
   pub readonly cursor: Plot = village.first_well,
   pub page: Page = :oasis,
+  pub dialog: Dialog? = none,
   pub readonly lens: Lens = :picture,
   // What came of the last thing that the player did.
   pub readonly notice: Notice = :quiet,
@@ -19,6 +20,7 @@ pub type App {
 }
 
 pub type Page = oasis | record
+pub type Dialog = help | quit
 
 // What the map shows on each plot.
 pub type Lens = picture | fall | salt
@@ -34,6 +36,9 @@ pub fn App.restart(edit self) {
   var rng = random.new(@game.seed)
   self = App.new(rng.below(seed_count))
 }
+
+// A game isn't saved, so quitting would throw this one away.
+pub fn App.is_midgame(self) -> Bool { @game.seasons_passed > 0 and not @game.is_over() }
 
 // The cursor stops at the edge of the map.
 pub fn App.move_cursor(edit self, east: Int, south: Int) {

@@ -33,6 +33,7 @@ fn run_on_screen(edit state: App) -> ui.Ending {
 fn main() -> u8 {
   options = cli.read<Options>("oasis") catch e { return cli.report(e) }
   var state = App.new(options.seed else Random.below(app.seed_count))
+  state.dialog = :help
   ending = run_on_screen(edit state) catch e {
     return io.report(1, "oasis: can't use the terminal: {e}")
   }

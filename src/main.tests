@@ -13,10 +13,11 @@ with Env = FakeEnv.new(),
 test "q quits, and the terminal is put back" {
   // If the q were lost, the program would rightly keep running.
   run_as_written()
-  Stdin.after(1s, " ")
+  Stdin.after(1s, "\r ")
   Stdin.after(2s, "q")
+  Stdin.after(3s, "q")
   expect main() == 0 and Terminal.mode is :normal
-  expect Stdout.out.contains("Winter")
+  expect Stdout.out.contains("The Shrinking Oasis") and Stdout.out.contains("Leave the village?")
 }
 
 test "Ctrl-C isn't a success" {

@@ -3,6 +3,7 @@ import extra/term_ui as ui
 import extra/tui { Run, Style }
 import ./app { App }
 import ./cutaway
+import ./help
 import ./land
 import ./map { Scale }
 import ./record
@@ -30,7 +31,34 @@ pub fn show(edit state: App) {
     }
   })
 
-  if is_typed("q") { ui.quit() }
+  if is_typed("?") { state.dialog = :help }
+  if is_typed("q") { ask_to_quit(edit state) }
+  match state.dialog {
+    some(:help) => help_dialog(edit state)
+    some(:quit) => quit_dialog(edit state)
+    none => {}
+  }
+}
+
+fn ask_to_quit(edit state: App) {
+  if state.is_midgame() { state.dialog = :quit } else { ui.quit() }
+}
+
+fn help_dialog(edit state: App) {
+  ui.dialog("help", "The Shrinking Oasis", width: :fixed(min_columns), gap: 1, () => {
+    help.show()
+    if ui.is_pressed(:enter) or ui.is_pressed(:escape) or is_typed(" ?") { state.dialog = none }
+    if is_typed("q") { ask_to_quit(edit state) }
+  })
+}
+
+fn quit_dialog(edit state: App) {
+  ui.dialog("quit", "Leave the village?", () => {
+    ui.text("This game won't be saved.")
+    key_line("q leave, Esc stay")
+    if is_typed("q") { ui.quit() }
+    if ui.is_pressed(:escape) or is_typed("n") { state.dialog = none }
+  })
 }
 
 // Returns true when any one of these characters is typed.
@@ -80,7 +108,7 @@ fn oasis_page(edit state: App, scale: Scale) {
   if state.game.is_over() {
     key_line("n new village, v view, r record, q quit")
   } else {
-    key_line("d dig, p plant, +/- turns, space season, y year, v view, r record, q quit")
+    key_line("d dig, p plant, +/- turns, space season, y year, v view, r record, ? help")
     order_keys(edit state)
   }
 

@@ -133,3 +133,35 @@ test "u takes back this season's orders, one at a time" {
   expect player.state.game == Village.new(1)
   expect screen_after("d u").contains("Only this season's orders")
 }
+
+test "the help fits the smallest window, and takes no orders while it's open" {
+  var player = Player.new()
+  screen = player.press("?d")
+  expect screen.contains("You keep this village's water")
+    and screen.contains("Press Enter to play.")
+  expect player.press("\r").contains("80 baskets") and player.state.dialog is none
+}
+
+test "q asks first only if there's a game to lose" {
+  (keys, has_quit) =
+    each(("q", true), (" q", false), (" qq", true), (" qnq", false), (" ?q", false))
+  var player = Player.new()
+  _ = player.press(keys)
+  expect player.session.has_quit() == has_quit
+}
+
+type Columns = Int where 0 <= it <= 200
+type Rows = Int where 0 <= it <= 60
+type KeyCount = Int where 1 <= it <= 12
+
+test "any keys can be pressed in a window of any size" (
+  size: (Columns, Rows),
+  presses: List<(u8, KeyCount)>,
+) {
+  keys = "hjkldpx+-auv yrn?\r".char_list()
+  var player = Player.new(size)
+  for (choice, count) in presses.first_items(20) {
+    _ = player.press("{keys[choice % keys.size]}".repeat(count))
+    expect player.state.game.record.size == player.state.game.seasons_passed / 4
+  }
+}
