@@ -9,6 +9,10 @@ const full_tolls = 20
 // One part in this many of the dates that are kept over a year goes bad.
 const spoilage = 10
 
+// In a hungry year the village still sets this much aside for its works. Otherwise one whose wells
+// had failed could never pay to deepen them.
+const works_reserve = 16
+
 const max_arrivals = 2
 
 pub data Reckoning { store: Size, families: Size }
@@ -18,7 +22,10 @@ pub fn tolls(pool_percent: Size) -> Size { full_tolls * pool_percent / 100 }
 // Feeds the families from the year's `income` and the store, and says who's there afterward.
 pub fn reckon(store: Size, families: Size, income: Size) -> Reckoning {
   // Dates don't come from nowhere.
-  claim result.store <= max(store + income - families * ration, 0)
+  claim result.store <= max(store + income - families * ration, min(store + income, works_reserve))
+
+  // A village that loses families has something left to mend matters with.
+  claim if result.families < families { result.store >= min(income, works_reserve) }
 
   // Nobody leaves while the year's income feeds everyone.
   claim if income >= families * ration { result.families >= families }
@@ -29,9 +36,11 @@ pub fn reckon(store: Size, families: Size, income: Size) -> Reckoning {
   food = store - store / spoilage + income
   need = families * ration
   if food < need {
+    reserve = min(food, works_reserve)
+
     // Half of the hungry families hold on for another year.
-    hungry = families - food / ration
-    return Reckoning { store: 0, families: families - hungry.ceil_div(2) }
+    hungry = families - (food - reserve) / ration
+    return Reckoning { store: reserve, families: families - hungry.ceil_div(2) }
   }
 
   left = food - need
@@ -48,8 +57,9 @@ test "families settle when there's food to spare, and half a year's in the store
 
 test "the store covers a bad year, and after that families leave" {
   expect reckon(50, 10, 15) == Reckoning { store: 0, families: 10 }
-  expect reckon(0, 10, 59) == Reckoning { store: 0, families: 9 }
-  expect reckon(0, 10, 24) == Reckoning { store: 0, families: 7 }
+  expect reckon(0, 10, 59) == Reckoning { store: 16, families: 8 }
+  expect reckon(0, 10, 40) == Reckoning { store: 16, families: 7 }
+  expect reckon(0, 10, 9) == Reckoning { store: 9, families: 5 }
   expect reckon(0, 1, 0) == Reckoning { store: 0, families: 0 }
 }
 

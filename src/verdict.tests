@@ -55,12 +55,12 @@ fn Keeper.play(self, seed: Int) -> Village {
 }
 
 test "a modest village whose wells are far from the spring meets the goal" {
-  game = Keeper { groves: 16, turns: 4, well_plots: upland }.play(each(1, 2, 3))
+  game = Keeper { groves: 17, turns: 4, well_plots: upland }.play(each(1, 2, 3))
   expect of(game) == :living
 }
 
 test "the same village with its wells around the spring doesn't" {
-  game = Keeper { groves: 16, turns: 4, well_plots: lowland }.play(each(1, 2))
+  game = Keeper { groves: 17, turns: 4, well_plots: lowland }.play(each(1, 2))
   expect of(game) == :borrowed
 }
 
