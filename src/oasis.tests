@@ -89,3 +89,19 @@ test "a deep well can dry up a shallow neighbor" {
   _ = oasis.pass_years(10)
   expect oasis.site(field) == :dead_palms and oasis.aquifer.level(well_plot) < shallow.bottom
 }
+
+test "a map that's full of wells and groves is pumped to the bedrock, and no further" {
+  var oasis = Oasis.new()
+  for plot in plots.filter(plot => plot.terrain() is :gravel | :silt) {
+    if (plot.column + 2 * plot.row) % 5 == 0 {
+      oasis.set_site(plot, :well(Well { bottom: 0 }))
+    } else {
+      oasis.add_grove(plot, 6)
+    }
+  }
+
+  _ = oasis.pass_years(8)
+  expect oasis.aquifer.pool_percent() == 0 and oasis.aquifer.level(land.spring) < meter
+  expect oasis.wells().any(((plot, shaft)) => shaft.standing_turns(oasis.aquifer.level(plot)) == 0)
+  expect oasis.sites.has(:dead_palms)
+}
