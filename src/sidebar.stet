@@ -15,6 +15,9 @@ pub const width = 28
 // A well with less water than this in it will soon be unable to give its share.
 const low_water = land.meter
 
+// Salt is worth a warning once it costs a grove about a basket.
+const noticeable_damage = 5
+
 pub fn show(game: Village, cursor: Plot) {
   // A fixed height keeps the rest from jumping as the cursor moves.
   ui.column(height: :fixed(8), () => plot_facts(game.oasis, cursor))
@@ -124,7 +127,7 @@ fn village_facts(game: Village) {
 fn warnings(place: Oasis) -> List<Text> {
   low = place.wells().count(((plot, shaft)) => is_low(shaft, place.aquifer.level(plot)))
   short = place.groves().count(((_, palms)) => palms.is_short())
-  salty = place.groves().count(((plot, _)) => place.soil(plot).salt_damage() > 0)
+  salty = place.groves().count(((plot, _)) => place.soil(plot).salt_damage() >= noticeable_damage)
 
   var lines = List<Text>()
   if low > 0 { lines.push("! {low.with_noun("well", "wells")} low or dry") }

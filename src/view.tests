@@ -97,6 +97,8 @@ test "the sidebar describes the plot under the cursor" {
 test "the sidebar warns of low wells, thirst and salt" {
   expect not screen_after("y").contains("! ")
   expect screen_after("x ").contains("! 4 groves short of water")
+  expect has_fact(screen_after("lyyyy  "), "Crop lost to salt", "2%")
+  expect not screen_after("lyyyy  ").contains("hurt by salt")
   expect screen_after("yyyyyyyy").contains("! 4 groves hurt by salt")
   expect screen_after("l+++ayyyyyy").contains("! 1 well low or dry")
 }
