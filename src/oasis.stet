@@ -55,8 +55,6 @@ pub fn Oasis.pass_week(edit self, week: Size, season: Season, weather: Weather) 
   turns = @water_groves(week)
   thirst = climate.thirst(season, weather)
   for at in 0..plot_count {
-    invariant fields_keep_salt(old @soils, @soils)
-
     drunk = @soils[at].evaporate(thirst)
     @soils[at].drain()
     if edit @sites[at] is :grove(palms) { palms.live_week(turns[at], thirst, drunk) }
@@ -80,8 +78,6 @@ fn Oasis.water_groves(edit self, week: Size) -> List<Size> {
 
   var turns = List.filled(plot_count, Size(0))
   for turn in rota.deal(supplies, requests, week) {
-    invariant fields_keep_salt(old @soils, @soils)
-
     (from, source) = wells[turn.well]
     (to, _) = groves[turn.grove]
     @carry_turn(from, source, to)

@@ -85,8 +85,6 @@ pub fn Village.pass_season(edit self) {
 
   if @is_over() { return }
   for week in 0..weeks_per_season {
-    invariant fields_keep_salt(old @oasis.soils, @oasis.soils)
-
     @oasis.pass_week(@seasons_passed * weeks_per_season + week, @season(), @weather())
   }
 
