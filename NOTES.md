@@ -14,6 +14,32 @@
 3. A well yields nothing once the level is below its bottom.
 4. Salt is counted in whole units, stays behind when water evaporates, and leaves a field only with
    drainage.
-5. Pumping lowers the ground water nearby first, and the spring only years later.
+5. Pumping lowers the groundwater nearby first, and the spring only years later.
 6. When water is short, groves that share the same wells go short together.
 7. I never spend dates that I don't have, and an order that's refused costs me nothing.
+
+## Other rules
+- A year runs from winter to a harvest at the end of autumn, and each season is twelve weeks.
+- A dry year makes fields thirstier at once, and lets less in from the hills. A wet one does the
+  opposite. No rain falls on the fields, and the first year is always a usual one.
+- Nothing can be dug or planted in the hills or on the bed of the pool.
+- A new well goes two to three meters below the water, and a deepening adds two, down to the bedrock.
+  A meter costs 4 baskets and a grove costs 8. Clearing is free, and pays nothing back.
+- A well reaches about three plots. It lifts only whole turns, only those that groves ask for, and no
+  more than its share, which is from 0 to 24 a week in steps of two.
+- A grove asks for 0 to 6 turns a week, and starts with 3. Each turn comes from the well in reach that
+  has most to spare. When there are too few, the odd turns go to different groves from week to week.
+- A turn brings 2 units of salt, and 1 more for each 3 m, or part of that, by which the well's bottom is
+  below the brackish level, 13 m above the bedrock.
+- A field drains only what it can't hold. Over a usual year, that takes more than three turns a week.
+- Salt costs nothing up to 1,200 units, and the whole crop at 5,200. Thirst costs the whole crop when
+  a grove gets 40% of its water or less. Palms die when thirst and salt leave nothing for two harvests
+  in a row, and their salt stays in the plot.
+- Palms bear 40% of a crop at three years old, 70% at four, and then all of it, which is 12 baskets on
+  silt and 10 on gravel.
+- Caravans pay 20 baskets a year for the pool at its first size, and less as it shrinks. A family eats
+  6, and a tenth of the store goes bad each year.
+- Up to two families come in a year, if its income would have fed them too and the store holds half a
+  year's food. If food runs out, the village keeps up to 16 baskets for its works, and half of the
+  hungry families leave.
+- The game ends early if the last family leaves. Fewer than five at the end counts as abandoned.
