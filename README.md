@@ -9,7 +9,7 @@ fields instead. Try to leave 28 families, and 40% of the pool.
     tmp/main              # new weather each time
     tmp/main --seed 7     # the same weather again
 
-It needs a window of 80 by 24, and grows to fill a larger one.
+It needs a window of 80 by 24, and draws larger pictures in a larger one.
 
 | Key | What it does |
 |-|-|
@@ -40,7 +40,8 @@ it falls, and fields whiten with salt.
 - Every whole unit of salt that enters a field is still there or has drained away. Evaporation leaves
   it alone, no order removes it, and in any season a field loses salt only if water drained from it.
 - An order never costs more than the store holds, and one that's refused changes nothing.
-- Nobody leaves in a year whose income feeds everyone.
+- The yearly reckoning sends nobody away if the income that it's given feeds everyone. Adding up
+  that income is only tested.
 
 ## What's only tested
 - The hollow spreads, and the spring responds years later.
