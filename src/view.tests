@@ -1,4 +1,7 @@
 // A Session runs the view with no terminal.
+import ./climate { Season }
+import ./oasis { Oasis }
+import ./well { turn_water }
 
 const left = "\x1b[D"
 const up = "\x1b[A"
@@ -101,6 +104,94 @@ test "the sidebar warns of low wells, thirst and salt" {
   expect not screen_after("lyyyy  ").contains("hurt by salt")
   expect screen_after("yyyyyyyy").contains("! 4 groves hurt by salt")
   expect screen_after("l+++ayyyyyy").contains("! 1 well low or dry")
+}
+
+// Each of these starts and ends with the cursor on the first well.
+const cut_share_to_10 = "-------"
+const make_eastern_farm = "llllllllldkplpjpjphphp" + "khhhhhhhh"
+
+const first_four: List<land.Plot> = [
+  land.Plot { column: 12, row: 5 },
+  land.Plot { column: 12, row: 6 },
+  land.Plot { column: 13, row: 6 },
+  land.Plot { column: 12, row: 7 },
+]
+
+fn Player.salt_of_first_four(self) -> List<Size> {
+  first_four.map(plot => @state.game.oasis.soil(plot).salt)
+}
+
+fn Player.salt_of_other_groves(self) -> List<Size> {
+  place = @state.game.oasis
+  others = place.groves().filter(((plot, _)) => not first_four.has(plot))
+  others.map(((plot, _)) => place.soil(plot).salt)
+}
+
+fn turns_of_first_four(place: Oasis) -> List<Int> {
+  first_four.map(plot => place.soil(plot).water_received / turn_water)
+}
+
+test "groves on a short well lose alike, despite a farm across the pool" {
+  var player = Player.new()
+  _ = player.press(cut_share_to_10 + make_eastern_farm + "   ")
+  for keys in ["lk", "j", "l", "hj"] {
+    expect has_fact(player.press(keys), "Crop lost to thirst", "27%")
+  }
+
+  expect player.press(" ").contains("Year 1 gave 36 baskets.")
+  expect turns_of_first_four(player.state.game.oasis) == [120, 120, 120, 120]
+  expect player.salt_of_first_four() == [240, 240, 240, 240]
+  expect player.salt_of_other_groves() == List.filled(6, Size(288))
+}
+
+test "groves that no well reaches have no bearing on the odd turns" {
+  var player = Player.new()
+  _ = player.press(cut_share_to_10 + "kkkkk" + "hp".repeat(10) + "y")
+  expect player.salt_of_first_four() == [240, 240, 240, 240]
+  expect player.salt_of_other_groves() == List.filled(10, Size(0))
+}
+
+test "a well with no share has no bearing on the odd turns" {
+  var player = Player.new()
+  expect player.press(cut_share_to_10 + "lkkkd" + "-".repeat(12)).contains("may give 0 turns")
+  _ = player.press("kkhhhh" + "hp".repeat(6) + "y")
+  expect player.salt_of_first_four() == [240, 240, 240, 240]
+  expect player.salt_of_other_groves() == List.filled(6, Size(0))
+}
+
+test "asking for more wins a grove no more of the odd turns" {
+  var player = Player.new()
+  expect player.press(cut_share_to_10 + make_eastern_farm + "l+l+").count("Ψ4") == 2
+  _ = player.press("y")
+  expect player.salt_of_first_four() == [240, 240, 240, 240]
+}
+
+test "groves stay within a turn of each other, every week, as their well runs low" {
+  var player = Player.new()
+  _ = player.press(make_eastern_farm + "l+++a")
+
+  // No key passes a single week, so this follows a copy, and then checks it against the game.
+  var place = copy player.state.game.oasis
+  for year in 0..15 {
+    for week in 0..48 {
+      place.pass_week(48 * year + week, Season.all[week / 12], climate.weather(1, year + 1))
+      totals = turns_of_first_four(place).sorted()
+      expect totals[3] - totals[0] <= 1
+    }
+
+    _ = place.harvest()
+  }
+
+  _ = player.press("y".repeat(15))
+  expect player.state.game.oasis == place
+  expect place.site(village.first_well) is :well(shaft) and shaft.last_turns < 24
+}
+
+test "two farms that aren't short get all of their turns" {
+  var player = Player.new()
+  expect player.press(make_eastern_farm + "y").contains("Year 1 gave 48 baskets.")
+  expect player.salt_of_first_four() + player.salt_of_other_groves() == List.filled(10, Size(288))
+  expect player.state.game.record[0].turns_pumped == 1440
 }
 
 test "r opens the record at its latest year, and goes back" {
