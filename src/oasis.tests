@@ -1,5 +1,6 @@
 import ./grove { Turns }
 import ./land { meter }
+import ./well { Share }
 
 const well_plot = Plot { column: 11, row: 5 }
 const field = Plot { column: 12, row: 5 }
@@ -104,4 +105,104 @@ test "a map that's full of wells and groves is pumped to the bedrock, and no fur
   expect oasis.aquifer.pool_percent() == 0 and oasis.aquifer.level(land.spring) < meter
   expect oasis.wells().any(((plot, shaft)) => shaft.standing_turns(oasis.aquifer.level(plot)) == 0)
   expect oasis.sites.has(:dead_palms)
+}
+
+// A well's depth below the water, in turns. These are so shallow that their supply soon changes.
+type Sump = Int where 0 <= it <= 40
+
+// Three wells in a row, and what each field asks for if it's planted. The fields come in threes
+// that have the same wells in reach: the first, the first two, all, the last two, and the last.
+data Farm { wells: [(Share, Sump); 3], groves: [Turns?; 15] }
+
+const farm_wells: List<Plot> = [3, 5, 7].map(column => Plot { column, row: 5 })
+
+const farm_fields: List<Plot> =
+  [1, 2, 4, 8, 9].flat_map(column => [4, 5, 6].map(row => Plot { column, row }))
+
+fn Farm.build(self, extra_depth: Size = 0) -> Oasis {
+  var oasis = Oasis.new()
+  for at, plot in farm_wells {
+    (share, sump) = @wells[at]
+    bottom = oasis.aquifer.level(plot) - sump * turn_water - extra_depth
+    oasis.set_site(plot, :well(Well { bottom, share }))
+  }
+
+  for at, plot in farm_fields {
+    if @groves[at] is some(turns) { oasis.add_grove(plot, turns) }
+  }
+
+  oasis
+}
+
+// One grove's week. `wells` are those in reach that had anything to give.
+data Watering { wells: List<Plot>, asked: Size, got: Size }
+
+// Returns the waterings of the living groves, for each week of three years.
+fn Farm.waterings(self) -> List<Map<Plot, Watering>> {
+  var oasis = @build(), weeks = List<Map<Plot, Watering>>()
+  for week in 0..3 * 48 {
+    giving = oasis.wells().filter(((plot, shaft)) => shaft.supply(oasis.aquifer.level(plot)) > 0)
+    oasis.pass_week(week, Season.all[week / 12 % 4], :usual)
+    var waterings = Map<Plot, Watering>()
+    for (plot, palms) in oasis.groves() {
+      waterings[plot] = Watering {
+        wells: giving.map(((from, _)) => from).filter(from => well.reaches(from, plot)),
+        asked: palms.turns,
+        got: palms.last_turns else panic("it has lived a week"),
+      }
+    }
+
+    weeks.push(waterings)
+    if week % 48 == 47 { _ = oasis.harvest() }
+  }
+
+  weeks
+}
+
+test "over any run of weeks, groves with the same wells and wishes are within a turn" (farm: Farm) {
+  weeks = farm.waterings()
+  for at, one in farm_fields {
+    for other in farm_fields[..at] {
+      // The most that each has gained on the other, in any run that ends with this week.
+      var lead = 0, lag = 0
+      for week in weeks {
+        if week.get(one) is some(a)
+            and week.get(other) is some(b)
+            and a.wells == b.wells
+            and a.asked == b.asked {
+          lead = max(lead + a.got - b.got, 0)
+          lag = max(lag + b.got - a.got, 0)
+          expect lead <= 1 and lag <= 1
+        } else {
+          lead = 0
+          lag = 0
+        }
+      }
+    }
+  }
+}
+
+type East = Int where 11 <= it <= 14
+
+test "groves that share no well with a farm change nothing in its fields" (
+  farm: Farm,
+  strangers: List<(East, land.Row, Turns)>,
+  share: Share,
+) {
+  // The first two wells reach the farm's fields too, but give nothing. The third pumps, so the
+  // farm's wells have to be deep enough not to feel its hollow.
+  (column, shaft, extra_depth) = each(
+    (10, Well { bottom: 0, share: 0 }, 0),
+    (10, Well { bottom: land.highest, share }, 0),
+    (14, Well { bottom: 0, share }, 12 * meter),
+  )
+  var alone = farm.build(extra_depth), in_company = farm.build(extra_depth)
+  for (east, row, turns) in strangers { in_company.add_grove(Plot { column: east, row }, turns) }
+  in_company.set_site(Plot { column, row: 5 }, :well(shaft))
+
+  for week in 0..48 {
+    alone.pass_week(week, :spring, :usual)
+    in_company.pass_week(week, :spring, :usual)
+    for plot in farm_fields { expect in_company.soil(plot) == alone.soil(plot) }
+  }
 }
