@@ -80,6 +80,16 @@ test "a well waters only what it reaches, and no more than its share" {
   expect oasis.groves().all(((_, palms)) => palms.is_short())
 }
 
+test "groves that share a fresh well and a brackish one get the same salt" {
+  neighbor = Plot { column: 12, row: 6 }
+  (share, turns) = each((24, 3), (2, 2))
+  var oasis = one_grove(3, Well { bottom: 15 * meter, share })
+  oasis.set_site(Plot { column: 11, row: 6 }, :well(Well { bottom: 0, share }))
+  oasis.add_grove(neighbor, 3)
+  _ = oasis.pass_years(1)
+  expect oasis.soil(each(field, neighbor)).salt == 24 * turns * (2 + 7)
+}
+
 test "a deep well can dry up a shallow neighbor" {
   shallow = Well { bottom: aquifer.untouched.level(well_plot) - meter }
   var oasis = one_grove(4, shallow)
