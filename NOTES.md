@@ -15,8 +15,12 @@
 4. Salt is counted in whole units, stays behind when water evaporates, and leaves a field only with
    drainage.
 5. Pumping lowers the groundwater nearby first, and the spring only years later.
-6. When water is short, groves that share the same wells go short together.
+6. When water is short, groves that share the same wells go short together. Over any run of weeks
+   with no order given, two that draw on the same wells throughout, and ask for the same turns, get
+   totals that differ by one turn at most. A well that's dry, or has a share of 0, isn't drawn on.
 7. I never spend dates that I don't have, and an order that's refused costs me nothing.
+8. No grove goes short of a turn that the wells could have given it without taking one from another
+   grove.
 
 ## Other rules
 - A year runs from winter to a harvest at the end of autumn, and each season is twelve weeks.
@@ -28,7 +32,14 @@
 - A well reaches about three plots. It lifts only whole turns, only those that groves ask for, and no
   more than its share, which is from 0 to 24 a week in steps of two.
 - A grove asks for 0 to 6 turns a week, and starts with 3. Each turn comes from the well in reach that
-  has most to spare. When there are too few, the odd turns go to different groves from week to week.
+  has most to spare. First turns are given before second ones, and so on.
+- An odd turn is one that could have gone instead to a grove that has fewer that week, and wanted it.
+  Groves queue for them, and one that gets an odd turn goes to the back. So among groves that draw on
+  the same wells and want one, none gets a second before each has had one. The queue lasts through
+  seasons, years and changes of supply, shares or turns. A newly planted grove joins at the front.
+- Groves that share wells, directly or through other groves, choose their wells first in rotation,
+  week by week, so that the saltier water goes round. Other groves have no bearing on that, or on
+  whose odd turn it is.
 - A turn brings 2 units of salt, and 1 more for each 3 m, or part of that, by which the well's bottom is
   below the brackish level, 13 m above the bedrock.
 - A field drains only what it can't hold. Over a usual year, that takes more than three turns a week.

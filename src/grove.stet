@@ -22,6 +22,9 @@ pub type Grove {
   pub readonly turns: Turns = customary_turns,
   // How many times it was watered last week, if it had been planted by then.
   pub readonly last_turns: Size? = none,
+  // Its place in the queue for odd turns, counted from 1. A new grove has had none, so it goes
+  // first.
+  pub queue_place: Size = 0,
   pub readonly weeks_old: Size = 0,
   pub readonly failed_years: Size = 0,
   // The water that it has wanted and missed since the last harvest.

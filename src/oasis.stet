@@ -76,8 +76,16 @@ fn Oasis.water_groves(edit self, week: Size) -> List<Size> {
     wells: wells_in_reach(wells, plot),
   })
 
+  var queue = List.filled_by(groves.size, at => Size(at))
+  queue.sort_by(at => groves[at].1.queue_place)
+  dealt = rota.deal(supplies, requests, edit queue, week)
+  for place, at in queue {
+    (plot, _) = groves[at]
+    if edit @sites[plot.index()] is :grove(palms) { palms.queue_place = place + 1 }
+  }
+
   var turns = List.filled(plot_count, Size(0))
-  for turn in rota.deal(supplies, requests, week) {
+  for turn in dealt {
     (from, source) = wells[turn.well]
     (to, _) = groves[turn.grove]
     @carry_turn(from, source, to)

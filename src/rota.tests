@@ -1,28 +1,45 @@
 fn received(turns: [Turn], grove: Int) -> Int { turns.count(turn => turn.grove == grove) }
 fn given(turns: [Turn], well: Int) -> Int { turns.count(turn => turn.well == well) }
 
+fn new_queue(requests: [Request]) -> List<Size> {
+  List.filled_by(requests.size, grove => Size(grove))
+}
+
+fn deal_once(supplies: [Size], requests: [Request], week: Size) -> List<Turn> {
+  var queue = new_queue(requests)
+  deal(supplies, requests, edit queue, week)
+}
+
+// Takes the wells' supplies for each week, and returns how many turns each grove got in it.
+fn deal_weeks(weeks: [List<Size>], requests: [Request]) -> List<List<Int>> {
+  var queue = new_queue(requests), counts = List<List<Int>>()
+  for week, supplies in weeks {
+    turns = deal(supplies, requests, edit queue, week)
+    counts.push(List.filled_by(requests.size, grove => received(turns, grove)))
+  }
+
+  counts
+}
+
 test "a shortage is shared, and the odd turn goes to each grove in its week" {
   requests = List.filled(3, Request { turns: 4, wells: [0] })
-  week = each(0..3)
-  turns = deal([7], requests, week)
-  for grove in 0..3 {
-    expect received(turns, grove) == if grove == week { 3 } else { 2 }
-  }
+  expect deal_weeks([[7], [7], [7]], requests) == [[3, 2, 2], [2, 3, 2], [2, 2, 3]]
 }
 
 test "wells that serve the same grove share the pumping" {
-  turns = deal([10, 10], [Request { turns: 6, wells: [0, 1] }], 0)
+  turns = deal_once([10, 10], [Request { turns: 6, wells: [0, 1] }], 0)
   expect given(turns, 0) == 3 and given(turns, 1) == 3
 }
 
 test "a grove with two wells leaves one to the grove that has no other" {
-  turns = deal([5, 4], [Request { turns: 4, wells: [0, 1] }, Request { turns: 5, wells: [0] }], 0)
+  turns =
+    deal_once([5, 4], [Request { turns: 4, wells: [0, 1] }, Request { turns: 5, wells: [0] }], 0)
   expect received(turns, 0) == 4 and received(turns, 1) == 5
 }
 
 test "a grove with no well gets nothing" {
-  expect deal([9], [Request { turns: 4, wells: [] }], 0).is_empty()
-  expect deal([], [], 5).is_empty()
+  expect deal_once([9], [Request { turns: 4, wells: [] }], 0).is_empty()
+  expect deal_once([], [], 5).is_empty()
 }
 
 type Few = Int where 0 <= it <= 6
@@ -58,7 +75,7 @@ test "every rota is within the limits, wastes nothing and is fair" (
 ) {
   supplies: List<Size> = supply.map(turns => Size(2 * turns))
   requests = wishes.map(((turns, wells)) => Request { turns, wells: members(wells) })
-  turns = deal(supplies, requests, week)
+  turns = deal_once(supplies, requests, week)
 
   expect turns.all(turn => requests[turn.grove].wells.has(turn.well))
   for well, limit in supplies { expect given(turns, well) <= limit }
