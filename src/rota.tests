@@ -26,6 +26,21 @@ test "a shortage is shared, and the odd turn goes to each grove in its week" {
   expect deal_weeks([[7], [7], [7]], requests) == [[3, 2, 2], [2, 3, 2], [2, 2, 3]]
 }
 
+test "the queue waits through weeks that have no odd turn" {
+  requests = [Request { turns: 3, wells: [0] }, Request { turns: 6, wells: [0] }]
+  (supply, counts): (Size, List<Int>) = each((0, [0, 0]), (4, [2, 2]), (7, [3, 4]), (24, [3, 6]))
+  expect deal_weeks([[5], [supply], [5]], requests) == [[3, 2], counts, [2, 3]]
+}
+
+test "the odd turn goes round groves that only share wells through another" {
+  requests = [
+    Request { turns: 3, wells: [0] },
+    Request { turns: 1, wells: [0, 1] },
+    Request { turns: 3, wells: [1] },
+  ]
+  expect deal_weeks([[3, 3], [3, 3], [3, 3]], requests) == [[3, 1, 2], [2, 1, 3], [3, 1, 2]]
+}
+
 test "wells that serve the same grove share the pumping" {
   turns = deal_once([10, 10], [Request { turns: 6, wells: [0, 1] }], 0)
   expect given(turns, 0) == 3 and given(turns, 1) == 3
@@ -93,5 +108,47 @@ test "every rota is within the limits, wastes nothing and is fair" (
   // As many groves as possible get a first turn, then a second, and so on.
   for round in 1..=6 {
     expect counts.sum(count => min(count, round)) == most_possible(supplies, wishes, round)
+  }
+}
+
+// Whether the wells could give these counts: no set of them is relied on for more than it has.
+fn can_give(supplies: [Size], reach: [WellSet], counts: [Int]) -> Bool {
+  for set in 0..16 {
+    var needed = 0
+    for grove, wells in reach {
+      if (wells & ~set) == 0 { needed += counts[grove] }
+    }
+
+    if needed > members(set).sum(well => supplies[well]) { return false }
+  }
+
+  true
+}
+
+test "no grove is passed over twice for the same rival without an odd turn in between" (
+  weeks: [[Few; 4]; 16],
+  wishes: [(Few, WellSet); 8],
+) {
+  reach = wishes.map(((_, wells)) => wells)
+  requests = wishes.map(((turns, wells)) => Request { turns, wells: members(wells) })
+  supplies = weeks.map(supply => supply.map(turns => Size(turns)))
+
+  // Each pair is a grove that's waiting for an odd turn, and a rival that has had one meanwhile.
+  var waiting = List<(Size, Size)>()
+  for week, counts in deal_weeks(supplies, requests) {
+    var passed_over = List<(Size, Size)>()
+    for grove, request in requests {
+      for rival in 0..requests.size {
+        if counts[grove] >= min(request.turns, counts[rival]) { continue }
+        var instead = copy counts
+        instead[grove] += 1
+        instead[rival] -= 1
+        if can_give(supplies[week], reach, instead) { passed_over.push((grove, rival)) }
+      }
+    }
+
+    expect not passed_over.any(pair => waiting.has(pair))
+    waiting.retain(((grove, _)) => not passed_over.any(((_, winner)) => winner == grove))
+    waiting.append(passed_over)
   }
 }

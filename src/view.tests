@@ -166,6 +166,17 @@ test "asking for more wins a grove no more of the odd turns" {
   expect player.salt_of_first_four() == [240, 240, 240, 240]
 }
 
+test "a new grove goes first in the queue, which outlasts a season and any change of turns" {
+  // The fifth grove comes in spring. From then on a season has 24 odd turns, so they only come out
+  // even after five seasons.
+  var player = Player.new()
+  _ = player.press("------ jjp ")
+  expect player.salt_of_other_groves() + player.salt_of_first_four()
+    == [58, 72 + 58, 72 + 58, 72 + 58, 72 + 56]
+  _ = player.press(each("", "kl+", "kl+a", "klxu") + "    ")
+  expect player.salt_of_other_groves() + player.salt_of_first_four() == [288, 360, 360, 360, 360]
+}
+
 test "groves stay within a turn of each other, every week, as their well runs low" {
   var player = Player.new()
   _ = player.press(make_eastern_farm + "l+++a")
