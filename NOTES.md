@@ -1,11 +1,7 @@
 # Notes
 
 ## Open questions
-- The spec gives no goal and no end. We chose a term of forty years, which is judged by the families
-  that the village feeds and the pool that's left. Should play be able to go on after that?
-- The spec doesn't say where drainage goes. Here it leaves the oasis with its salt, and doesn't
-  return to the groundwater. Otherwise rinsing a field would cost nothing.
-- The spec doesn't mention saving, so a game lasts until you quit.
+None.
 
 ## Rules that must always hold
 1. Groundwater only moves from a higher level to a lower one.
@@ -43,6 +39,7 @@
 - A turn brings 2 units of salt, and 1 more for each 3 m, or part of that, by which the well's bottom is
   below the brackish level, 13 m above the bedrock.
 - A field drains only what it can't hold. Over a usual year, that takes more than three turns a week.
+  Drainage leaves the oasis with its salt, and doesn't return to the groundwater.
 - Salt costs nothing up to 1,200 units, and the whole crop at 5,200. Thirst costs the whole crop when
   a grove gets 40% of its water or less. Palms die when thirst and salt leave nothing for two harvests
   in a row, and their salt stays in the plot.
@@ -53,4 +50,6 @@
 - Up to two families come in a year, if its income would have fed them too and the store holds half a
   year's food. If food runs out, the village keeps up to 16 baskets for its works, and half of the
   hungry families leave.
-- The game ends early if the last family leaves. Fewer than five at the end counts as abandoned.
+- Play ends after forty years, or early if the last family leaves. Fewer than five at the end counts
+  as abandoned.
+- Games aren't saved.

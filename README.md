@@ -47,6 +47,9 @@ it falls, and fields whiten with salt.
 - The hollow spreads, and the spring responds years later.
 - Which well gives each turn: only one in reach, within its share, and with shortages shared. The
   rota is compared with the best possible one on generated cases.
+- Odd turns go round. Groves with the same wells and wishes stay within one turn of each other over
+  any run of weeks, and groves that share no well with them have no bearing on whose turn it is.
+  Generated farms are followed week by week, as their wells fall and run dry.
 - Harvests, prices, the record, undo, the screens and the keys.
 - The balance. Simple keepers play whole games, in which a modest village meets the goal, a greedy one
   dries the pool and a stingy one is ruined by salt. It isn't known that every seed can be won.
