@@ -70,10 +70,45 @@ pub fn Aquifer.pump(edit self, plot: Plot, bottom: Height, wanted: Size) -> Size
 }
 
 pub fn Aquifer.pass_week(edit self, hill_level: Height) {
+  // Water flows between neighbors, and then seeps in from the hills and wells up at the spring.
+  claim is_week_later(old @levels, @levels, hill_level)
+
+  // Whatever the rates are, water never piles up above all that could have fed it.
+  claim every high: Int {
+    if hill_level <= high and every level in old @levels { level <= high } {
+      every level in @levels { level <= high }
+    }
+  }
+
+  // Nor does it sink below all that it could have run to.
+  claim every low: Int {
+    if low <= spring_lip and every level in old @levels { low <= level } {
+      every level in @levels { low <= level }
+    }
+  }
+
+  // Water comes in only through the hills, and the pool gets only what rises through its bed.
+  claim @received == old @received + plots.sum(plot => seepage(old @levels, plot, hill_level))
+  claim @pool + @evaporated
+    == old @pool + old @evaporated + plots.sum(plot => upwelling(old @levels, plot))
+
+  // A fortieth of the pool evaporates, rounded up.
+  claim @evaporated - old @evaporated == (@pool + @evaporated - old @evaporated).ceil_div(40)
   claim @pumped == old @pumped
 
   @levels = spread(@levels)
-  for plot in plots {
+  spec flowed = @levels
+  for done, plot in plots {
+    invariant every at in done..plot_count { @levels[at] == flowed[at] }
+    invariant every at in 0..done {
+      @levels[at] == level_next_week(old @levels, plots[at], hill_level)
+    }
+
+    invariant @received
+      == old @received + plots[..done].sum(each => seepage(old @levels, each, hill_level))
+    invariant @pool == old @pool + plots[..done].sum(each => upwelling(old @levels, each))
+
+    prove plot.index() == done
     match plot.terrain() {
       :hills => @seep_in(plot.index(), hill_level)
       :pool_bed => @well_up(plot.index())
@@ -150,6 +185,32 @@ fn spread(levels: [Int]) -> List<Int> {
   }
 
   next
+}
+
+// Says that `after` has the levels that a week with no pumping makes of those `before`.
+pub spec fn is_week_later(before: [Int], after: [Int], hill_level: Int) -> Bool {
+  after.size == plot_count
+    and every at in 0..plot_count { after[at] == level_next_week(before, plots[at], hill_level) }
+}
+
+spec fn level_next_week(levels: [Int], plot: Plot, hill_level: Int) -> Int {
+  level_after_flow(levels, plot) + seepage(levels, plot, hill_level) - upwelling(levels, plot)
+}
+
+spec fn level_after_flow(levels: [Int], plot: Plot) -> Int {
+  (levels.get(plot.index()) else 0) + gain(levels, plot.index(), plot_count)
+}
+
+// The hills feed only their own plots, and only where the water is lower than theirs.
+spec fn seepage(levels: [Int], plot: Plot, hill_level: Int) -> Int {
+  if plot.terrain() != :hills { return 0 }
+  max(hill_level - level_after_flow(levels, plot), 0) / 240
+}
+
+// The spring takes only from under the pool, and only water that stands above its lip.
+spec fn upwelling(levels: [Int], plot: Plot) -> Int {
+  if plot.terrain() != :pool_bed { return 0 }
+  max(level_after_flow(levels, plot) - spring_lip, 0) / 9
 }
 
 // What a plot gains from its four neighbors, once the first `done` plots have passed water on.

@@ -69,3 +69,11 @@ test "hills line the north and the west, and silt surrounds the pool" {
   expect Plot { column: 14, row: 6 }.terrain() == :silt
   expect plots.count(plot => plot.terrain() == :pool_bed) == 9
 }
+
+test "the silt ends five plots from the spring, and only the edges are hills" {
+  terrains = plots.map(plot => plot.terrain())
+  expect Terrain.all.map(kind => terrains.count(each => each == kind)) == [33, 128, 70, 9]
+  expect Plot { column: 11, row: 5 }.terrain() == :silt
+  expect Plot { column: 11, row: 4 }.terrain() == :gravel
+  expect plots.all(plot => (plot.terrain() == :hills) == (plot.column == 0 or plot.row == 0))
+}
