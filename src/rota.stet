@@ -15,6 +15,28 @@ type Rota {
   has_odd_turn: List<Bool>,
 }
 
+pub spec fn turns_to(turns: [Turn], grove: Int) -> Int { turns.count(turn => turn.grove == grove) }
+pub spec fn turns_from(turns: [Turn], well: Int) -> Int { turns.count(turn => turn.well == well) }
+
+// Says that each turn comes from a well in reach of its grove.
+pub spec fn is_in_reach(turns: [Turn], requests: [Request]) -> Bool {
+  every turn in turns {
+    turn.grove < requests.size and requests[turn.grove].wells.has(turn.well)
+  }
+}
+
+// Says also that no well gives more than it has, and no grove gets more than it asked for.
+pub spec fn is_possible(turns: [Turn], supplies: [Size], requests: [Request]) -> Bool {
+  is_in_reach(turns, requests)
+    and (every well in 0..supplies.size { turns_from(turns, well) <= supplies[well] })
+    and every grove in 0..requests.size { turns_to(turns, grove) <= requests[grove].turns }
+}
+
+pub spec fn lists_each_once(order: [Size], groves: Int) -> Bool {
+  (every grove in order { grove < groves })
+    and every grove in 0..groves { order.count_of(grove) == 1 }
+}
+
 // `supplies` has the number of turns that each well can give. `queue` lists every grove, and is to
 // be kept from week to week. Those at its front get any odd turns, and then go to the back.
 pub fn deal(
@@ -23,19 +45,34 @@ pub fn deal(
   edit queue: List<Size>,
   week: Size,
 ) -> List<Turn> {
+  proved require lists_each_once(queue, requests.size)
+  claim is_possible(result, supplies, requests)
+  claim lists_each_once(queue, requests.size)
+
   by_queue = deal_in_order(supplies, requests, queue)
   queue.sort_by(grove => by_queue.has_odd_turn[grove])
 
   // That settles how many turns each grove gets, but not from which wells. The queue stands still
   // while there are no odd turns, so the same groves would always draw the saltier water.
   var granted = requests.map(request => Request { ..request, turns: 0 })
-  for turn in by_queue.turns { granted[turn.grove].turns += 1 }
+  for done, turn in by_queue.turns {
+    invariant granted.size == requests.size
+    invariant every grove in 0..requests.size {
+      granted[grove].wells == requests[grove].wells
+        and granted[grove].turns == turns_to(by_queue.turns[..done], grove)
+    }
+
+    granted[turn.grove].turns += 1
+  }
+
   deal_in_order(supplies, granted, drawing_order(supplies, requests, week)).turns
 }
 
 // Returns the order in which groves choose their wells this week. Those that share wells, directly
 // or through other groves, go first in rotation, however many groves there are elsewhere.
 fn drawing_order(supplies: [Size], requests: [Request], week: Size) -> List<Size> {
+  claim lists_each_once(result, requests.size)
+
   // Here the wells are numbered after the groves.
   var linked = graph.UnionFind.new()
   for grove, request in requests {
@@ -45,9 +82,24 @@ fn drawing_order(supplies: [Size], requests: [Request], week: Size) -> List<Size
   }
 
   groves = List.filled_by(requests.size, grove => Size(grove))
+  prove lists_each_once(groves, requests.size)
+  labels = linked.labels(requests.size)
+  groups = groves.group_by(grove => labels[grove])
   var order = List<Size>()
-  for _, group in groves.group_by(grove => linked.find(grove)) {
-    for place in 0..group.size { order.push(group[(week + place) % group.size]) }
+  for label, group in groups {
+    invariant every grove in order { grove < requests.size }
+    invariant every grove in 0..requests.size {
+      order.count_of(grove) == Int(not _rest.has(labels[grove]))
+    }
+
+    prove every grove in 0..requests.size { group.count_of(grove) == Int(labels[grove] == label) }
+    first = week % group.size
+    prove every grove in 0..requests.size {
+      group[first..].count_of(grove) + group[..first].count_of(grove) == group.count_of(grove)
+    }
+
+    order.extend(group[first..])
+    order.extend(group[..first])
   }
 
   order
@@ -55,13 +107,27 @@ fn drawing_order(supplies: [Size], requests: [Request], week: Size) -> List<Size
 
 // Turns are dealt like cards, one to each grove in a round, so a shortage is shared.
 fn deal_in_order(supplies: [Size], requests: [Request], order: [Size]) -> Rota {
+  proved require lists_each_once(order, requests.size)
+  claim is_possible(result.turns, supplies, requests)
+
   var rota = Rota { spare: copy supplies, has_odd_turn: List.filled(requests.size, false) }
 
   // A well that couldn't be relieved once can't be relieved later in the week either.
   var exhausted = Set<Size>()
   for round in 0..(requests.map(request => request.turns).max() else 0) {
+    invariant rota.is_sound(supplies, requests)
+    invariant every grove in 0..requests.size {
+      turns_to(rota.turns, grove) <= min(round, requests[grove].turns)
+    }
+
     dealt_before = rota.turns.size
-    for grove in order {
+    for place, grove in order {
+      invariant rota.is_sound(supplies, requests)
+      invariant every each in 0..requests.size {
+        turns_to(rota.turns, each)
+          <= min(round + order[..place].count_of(each), requests[each].turns)
+      }
+
       if round >= requests[grove].turns { continue }
 
       var tried = copy exhausted
@@ -83,6 +149,27 @@ fn deal_in_order(supplies: [Size], requests: [Request], order: [Size]) -> Rota {
 // Sets a turn aside for a grove, at whichever of its wells has most to spare. If none has any, this
 // makes room at one of them by moving another grove's turn to another well.
 fn Rota.reserve(edit self, requests: [Request], grove: Size, edit tried: Set<Size>) -> Size? {
+  proved require is_in_reach(@turns, requests)
+  claim is_in_reach(@turns, requests)
+  claim @spare.size == old @spare.size
+    and @turns.size == old @turns.size
+    and @has_odd_turn == old @has_odd_turn
+  claim if result is some(well) { requests[grove].wells.has(well) } else { self == old self }
+  claim every well in old tried { tried.has(well) }
+
+  // Turns may move to other wells, but each stays with its grove.
+  claim every at, turn in old @turns {
+    @turns[at].grove == turn.grove and (@turns[at] == turn or not (old tried).has(turn.well))
+  }
+
+  claim every other in 0..requests.size { turns_to(@turns, other) == turns_to(old @turns, other) }
+
+  // Only the turn that's set aside is missing from what the wells have given or can spare.
+  claim every well in 0..@spare.size {
+    @spare[well] + turns_from(@turns, well) + Int(result is some(found) and found == well)
+      == (old @spare)[well] + turns_from(old @turns, well)
+  }
+
   wells = requests[grove].wells
   fullest = try wells.max_by(well => @spare[well])
   if @spare[fullest] > 0 {
@@ -91,9 +178,13 @@ fn Rota.reserve(edit self, requests: [Request], grove: Size, edit tried: Set<Siz
   }
 
   for well in wells {
+    invariant self == old self and every each in old tried { tried.has(each) }
+
     if tried.has(well) { continue }
     tried.add(well)
     for at in 0..@turns.size {
+      invariant self == old self and tried.has(well) and every each in old tried { tried.has(each) }
+
       if @turns[at].well != well { continue }
       other_well = @reserve(requests, @turns[at].grove, edit tried) else continue
       @turns[at].well = other_well
@@ -102,4 +193,10 @@ fn Rota.reserve(edit self, requests: [Request], grove: Size, edit tried: Set<Siz
   }
 
   none
+}
+
+spec fn Rota.is_sound(self, supplies: [Size], requests: [Request]) -> Bool {
+  is_in_reach(@turns, requests)
+    and @spare.size == supplies.size
+    and every well in 0..supplies.size { @spare[well] + turns_from(@turns, well) == supplies[well] }
 }
