@@ -2,6 +2,8 @@
 // their positions in the lists that the caller passes.
 import graph
 
+part proofs/rota
+
 // A grove's wish for turns, and the wells that are near enough to give them.
 pub data Request { turns: Size, wells: List<Size> }
 
@@ -32,6 +34,25 @@ pub spec fn is_possible(turns: [Turn], supplies: [Size], requests: [Request]) ->
     and every grove in 0..requests.size { turns_to(turns, grove) <= requests[grove].turns }
 }
 
+// Says that no possible rota gives a grove more than this one does, without giving another less.
+pub spec fn wastes_nothing(turns: [Turn], supplies: [Size], requests: [Request]) -> Bool {
+  every other: List<Turn> {
+    if is_possible(other, supplies, requests) and gives_as_much(other, turns, requests.size) {
+      gives_as_much(turns, other, requests.size)
+    }
+  }
+}
+
+pub spec fn gives_as_much(turns: [Turn], other: [Turn], groves: Int) -> Bool {
+  every grove in 0..groves { turns_to(turns, grove) >= turns_to(other, grove) }
+}
+
+pub spec fn names_real_wells(requests: [Request], wells: Int) -> Bool {
+  every request in requests {
+    every well in request.wells { well < wells }
+  }
+}
+
 pub spec fn lists_each_once(order: [Size], groves: Int) -> Bool {
   (every grove in order { grove < groves })
     and every grove in 0..groves { order.count_of(grove) == 1 }
@@ -45,8 +66,8 @@ pub fn deal(
   edit queue: List<Size>,
   week: Size,
 ) -> List<Turn> {
-  proved require lists_each_once(queue, requests.size)
-  claim is_possible(result, supplies, requests)
+  proved require lists_each_once(queue, requests.size), names_real_wells(requests, supplies.size)
+  claim is_possible(result, supplies, requests) and wastes_nothing(result, supplies, requests)
   claim lists_each_once(queue, requests.size)
 
   by_queue = deal_in_order(supplies, requests, queue)
@@ -65,7 +86,14 @@ pub fn deal(
     granted[turn.grove].turns += 1
   }
 
-  deal_in_order(supplies, granted, drawing_order(supplies, requests, week)).turns
+  turns = deal_in_order(supplies, granted, drawing_order(supplies, requests, week)).turns
+  prove is_possible(by_queue.turns, supplies, granted)
+  prove gives_as_much(by_queue.turns, turns, requests.size)
+  prove every grove in 0..requests.size {
+    turns_to(turns, grove) == turns_to(by_queue.turns, grove)
+  }
+
+  turns
 }
 
 // Returns the order in which groves choose their wells this week. Those that share wells, directly
@@ -107,22 +135,34 @@ fn drawing_order(supplies: [Size], requests: [Request], week: Size) -> List<Size
 
 // Turns are dealt like cards, one to each grove in a round, so a shortage is shared.
 fn deal_in_order(supplies: [Size], requests: [Request], order: [Size]) -> Rota {
-  proved require lists_each_once(order, requests.size)
+  proved require lists_each_once(order, requests.size), names_real_wells(requests, supplies.size)
   claim is_possible(result.turns, supplies, requests)
+  claim wastes_nothing(result.turns, supplies, requests)
 
   var rota = Rota { spare: copy supplies, has_odd_turn: List.filled(requests.size, false) }
 
   // A well that couldn't be relieved once can't be relieved later in the week either.
   var exhausted = Set<Size>()
   for round in 0..(requests.map(request => request.turns).max() else 0) {
-    invariant rota.is_sound(supplies, requests)
+    invariant rota.is_sound(supplies, requests) and rota.is_closed(requests, exhausted)
+    invariant every grove in 0..requests.size {
+      turns_to(rota.turns, grove) == min(round, requests[grove].turns)
+        or has_all(exhausted, requests[grove].wells)
+    }
+
     invariant every grove in 0..requests.size {
       turns_to(rota.turns, grove) <= min(round, requests[grove].turns)
     }
 
     dealt_before = rota.turns.size
     for place, grove in order {
-      invariant rota.is_sound(supplies, requests)
+      invariant rota.is_sound(supplies, requests) and rota.is_closed(requests, exhausted)
+      invariant every each in 0..requests.size {
+        turns_to(rota.turns, each)
+            == min(round + order[..place].count_of(each), requests[each].turns)
+          or has_all(exhausted, requests[each].wells)
+      }
+
       invariant every each in 0..requests.size {
         turns_to(rota.turns, each)
           <= min(round + order[..place].count_of(each), requests[each].turns)
@@ -143,13 +183,24 @@ fn deal_in_order(supplies: [Size], requests: [Request], order: [Size]) -> Rota {
     }
   }
 
+  proof exhausted_wells_waste_nothing(rota, supplies, requests, exhausted)
   rota
 }
 
 // Sets a turn aside for a grove, at whichever of its wells has most to spare. If none has any, this
 // makes room at one of them by moving another grove's turn to another well.
 fn Rota.reserve(edit self, requests: [Request], grove: Size, edit tried: Set<Size>) -> Size? {
-  proved require is_in_reach(@turns, requests)
+  proved require is_in_reach(@turns, requests),
+    names_real_wells(requests, @spare.size),
+    @has_none_to_spare(tried)
+  claim @has_none_to_spare(tried)
+  claim if result is some(well) { not (old tried).has(well) }
+
+  // A search that fails has tried every well that could have helped.
+  claim if result is none {
+    has_all(tried, requests[grove].wells) and @has_followed(requests, tried, old tried)
+  }
+
   claim is_in_reach(@turns, requests)
   claim @spare.size == old @spare.size
     and @turns.size == old @turns.size
@@ -159,7 +210,9 @@ fn Rota.reserve(edit self, requests: [Request], grove: Size, edit tried: Set<Siz
 
   // Turns may move to other wells, but each stays with its grove.
   claim every at, turn in old @turns {
-    @turns[at].grove == turn.grove and (@turns[at] == turn or not (old tried).has(turn.well))
+    @turns[at].grove == turn.grove
+      and (@turns[at] == turn
+        or not ((old tried).has(turn.well) or (old tried).has(@turns[at].well)))
   }
 
   claim every other in 0..requests.size { turns_to(@turns, other) == turns_to(old @turns, other) }
@@ -177,13 +230,25 @@ fn Rota.reserve(edit self, requests: [Request], grove: Size, edit tried: Set<Siz
     return fullest
   }
 
-  for well in wells {
+  for done, well in wells {
     invariant self == old self and every each in old tried { tried.has(each) }
+    invariant @has_none_to_spare(tried)
+      and has_all(tried, wells[..done])
+      and @has_followed(requests, tried, old tried)
 
     if tried.has(well) { continue }
     tried.add(well)
     for at in 0..@turns.size {
       invariant self == old self and tried.has(well) and every each in old tried { tried.has(each) }
+
+      invariant @has_none_to_spare(tried) and has_all(tried, wells[..done])
+      invariant every index, turn in @turns {
+        if tried.has(turn.well)
+            and not (old tried).has(turn.well)
+            and (turn.well != well or index < at) {
+          has_all(tried, requests[turn.grove].wells)
+        }
+      }
 
       if @turns[at].well != well { continue }
       other_well = @reserve(requests, @turns[at].grove, edit tried) else continue
@@ -193,10 +258,4 @@ fn Rota.reserve(edit self, requests: [Request], grove: Size, edit tried: Set<Siz
   }
 
   none
-}
-
-spec fn Rota.is_sound(self, supplies: [Size], requests: [Request]) -> Bool {
-  is_in_reach(@turns, requests)
-    and @spare.size == supplies.size
-    and every well in 0..supplies.size { @spare[well] + turns_from(@turns, well) == supplies[well] }
 }
