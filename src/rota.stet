@@ -47,6 +47,35 @@ pub spec fn gives_as_much(turns: [Turn], other: [Turn], groves: Int) -> Bool {
   every grove in 0..groves { turns_to(turns, grove) >= turns_to(other, grove) }
 }
 
+// Says that two groves have the same wells, apart from any that have nothing to give.
+pub spec fn draw_alike(supplies: [Size], requests: [Request], one: Int, other: Int) -> Bool {
+  requests.get(one) is some(first)
+    and requests.get(other) is some(second)
+    and every well in 0..supplies.size {
+      supplies[well] == 0 or first.wells.has(well) == second.wells.has(well)
+    }
+}
+
+// Says that they ask for the same turns too.
+pub spec fn are_peers(supplies: [Size], requests: [Request], one: Int, other: Int) -> Bool {
+  draw_alike(supplies, requests, one, other) and requests[one].turns == requests[other].turns
+}
+
+// Says that a grove that's short is at most one turn behind any other that draws on the same wells.
+pub spec fn shares_shortages(turns: [Turn], supplies: [Size], requests: [Request]) -> Bool {
+  every one in 0..requests.size {
+    every other in 0..requests.size {
+      if draw_alike(supplies, requests, one, other) and turns_to(turns, one) < requests[one].turns {
+        turns_to(turns, other) <= turns_to(turns, one) + 1
+      }
+    }
+  }
+}
+
+pub spec fn place_in(queue: [Size], grove: Int) -> Int {
+  queue.find_where(each => each == grove) else queue.size
+}
+
 pub spec fn names_real_wells(requests: [Request], wells: Int) -> Bool {
   every request in requests {
     every well in request.wells { well < wells }
@@ -68,10 +97,26 @@ pub fn deal(
 ) -> List<Turn> {
   proved require lists_each_once(queue, requests.size), names_real_wells(requests, supplies.size)
   claim is_possible(result, supplies, requests) and wastes_nothing(result, supplies, requests)
+  claim shares_shortages(result, supplies, requests)
   claim lists_each_once(queue, requests.size)
+
+  // A grove gains a turn on a peer only by giving up its place ahead of it, and it only gets that
+  // place back when the peer has caught up. So over any run of weeks they're within one turn.
+  claim every one in 0..requests.size {
+    every other in 0..requests.size {
+      if are_peers(supplies, requests, one, other) {
+        turns_to(result, one) - turns_to(result, other)
+          == Int(place_in(old queue, one) < place_in(old queue, other))
+            - Int(place_in(queue, one) < place_in(queue, other))
+      }
+    }
+  }
 
   by_queue = deal_in_order(supplies, requests, queue)
   queue.sort_by(grove => by_queue.has_odd_turn[grove])
+  proof odd_turns_go_to_the_back(old queue, queue, by_queue.has_odd_turn)
+  proof places_are_distinct(old queue, requests.size)
+  proof places_are_distinct(queue, requests.size)
 
   // That settles how many turns each grove gets, but not from which wells. The queue stands still
   // while there are no odd turns, so the same groves would always draw the saltier water.
@@ -138,7 +183,10 @@ fn deal_in_order(supplies: [Size], requests: [Request], order: [Size]) -> Rota {
   proved require lists_each_once(order, requests.size), names_real_wells(requests, supplies.size)
   claim is_possible(result.turns, supplies, requests)
   claim wastes_nothing(result.turns, supplies, requests)
+  claim shares_shortages(result.turns, supplies, requests)
+  claim result.has_odd_turn.size == requests.size and result.is_fair(supplies, requests, order)
 
+  proof places_are_distinct(order, requests.size)
   var rota = Rota { spare: copy supplies, has_odd_turn: List.filled(requests.size, false) }
 
   // A well that couldn't be relieved once can't be relieved later in the week either.
@@ -154,31 +202,80 @@ fn deal_in_order(supplies: [Size], requests: [Request], order: [Size]) -> Rota {
       turns_to(rota.turns, grove) <= min(round, requests[grove].turns)
     }
 
+    invariant rota.has_odd_turn.size == requests.size and rota.is_fair(supplies, requests, order)
+    invariant shares_shortages(rota.turns, supplies, requests)
+    invariant every grove in 0..requests.size {
+      not rota.has_odd_turn[grove] or is_cut_off(supplies, requests, exhausted, grove)
+    }
+
     dealt_before = rota.turns.size
     for place, grove in order {
       invariant rota.is_sound(supplies, requests) and rota.is_closed(requests, exhausted)
       invariant every each in 0..requests.size {
         turns_to(rota.turns, each)
-            == min(round + order[..place].count_of(each), requests[each].turns)
+            == min(round + Int(place_in(order, each) < place), requests[each].turns)
           or has_all(exhausted, requests[each].wells)
       }
 
       invariant every each in 0..requests.size {
         turns_to(rota.turns, each)
-          <= min(round + order[..place].count_of(each), requests[each].turns)
+          <= min(round + Int(place_in(order, each) < place), requests[each].turns)
       }
+
+      invariant rota.has_odd_turn.size == requests.size and dealt_before <= rota.turns.size
+      invariant every each in 0..requests.size {
+        not rota.has_odd_turn[each] or is_cut_off(supplies, requests, exhausted, each)
+      }
+
+      invariant every each in 0..requests.size {
+        turns_to(rota.turns[dealt_before..], each) == Int(turns_to(rota.turns, each) > round)
+      }
+
+      invariant rota.is_fair_midway(supplies, requests, order, round)
+        and shares_shortages(rota.turns, supplies, requests)
 
       if round >= requests[grove].turns { continue }
 
       var tried = copy exhausted
       match rota.reserve(requests, grove, edit tried) {
-        some(well) => rota.turns.push(Turn { grove, well })
+        some(well) => {
+          prove supplies[well] > 0 and not is_cut_off(supplies, requests, exhausted, grove)
+          prove every each in 0..requests.size {
+            if draw_alike(supplies, requests, grove, each) {
+              not is_cut_off(supplies, requests, exhausted, each)
+            }
+          }
+
+          prove every each in 0..requests.size {
+            if draw_alike(supplies, requests, grove, each) {
+              not rota.is_odd(each)
+                and turns_to(rota.turns, each)
+                  == min(round + Int(place_in(order, each) < place), requests[each].turns)
+            }
+          }
+
+          prove rota.is_fair_midway(supplies, requests, order, round)
+            and shares_shortages(rota.turns, supplies, requests)
+          spec reserved = rota
+          rota.turns.push(Turn { grove, well })
+          proof one_more_turn_is_fair(reserved, rota, supplies, requests, order, round, grove)
+        }
         none => exhausted = tried
       }
     }
 
     // Whatever an exhausted well gave in this round could have gone to a grove that was refused.
-    for turn in rota.turns[dealt_before..] {
+    spec unmarked = rota
+    proof exhausted_wells_give_to_the_cut_off(rota, supplies, requests, exhausted)
+    for done, turn in rota.turns[dealt_before..] {
+      invariant rota.has_odd_turn.size == requests.size
+      invariant every each in 0..requests.size {
+        rota.has_odd_turn[each]
+          == (unmarked.has_odd_turn[each]
+            or (is_cut_off(supplies, requests, exhausted, each)
+              and turns_to(unmarked.turns[dealt_before..][..done], each) > 0))
+      }
+
       if exhausted.has(turn.well) { rota.has_odd_turn[turn.grove] = true }
     }
   }

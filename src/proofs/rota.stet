@@ -125,3 +125,153 @@ proof fn one_more_grove(turns: [Turn], requests: [Request], exhausted: Set<Size>
     == to_groves(turns, requests, exhausted, grove)
       + if draws_only_on(exhausted, requests, grove) { turns_to(turns, grove) } else { 0 }
 }
+
+// Says that each of a grove's wells is exhausted, or had nothing to give in the first place.
+spec fn is_cut_off(
+  supplies: [Size],
+  requests: [Request],
+  exhausted: Set<Size>,
+  grove: Int,
+) -> Bool {
+  requests.get(grove) is some(request) and every well in 0..supplies.size {
+    supplies[well] == 0 or not request.wells.has(well) or exhausted.has(well)
+  }
+}
+
+spec fn Rota.is_odd(self, grove: Int) -> Bool { @has_odd_turn.get(grove) else false }
+
+// Says that the earlier of two peers has as many turns as the later, or else one more, which is
+// odd.
+spec fn Rota.is_fair_to(self, earlier: Int, later: Int) -> Bool {
+  lead = turns_to(@turns, earlier) - turns_to(@turns, later)
+  (lead == 0 and @is_odd(earlier) == @is_odd(later))
+    or (lead == 1 and @is_odd(earlier) and not @is_odd(later))
+}
+
+spec fn Rota.is_fair(self, supplies: [Size], requests: [Request], order: [Size]) -> Bool {
+  every one in 0..requests.size {
+    every other in 0..requests.size {
+      if are_peers(supplies, requests, one, other)
+          and place_in(order, one) < place_in(order, other) {
+        @is_fair_to(one, other)
+      }
+    }
+  }
+}
+
+// Partway through a round, a grove may also lead a peer by a turn that isn't yet marked as odd.
+spec fn Rota.is_fair_midway(
+  self,
+  supplies: [Size],
+  requests: [Request],
+  order: [Size],
+  round: Int,
+) -> Bool {
+  every one in 0..requests.size {
+    every other in 0..requests.size {
+      if are_peers(supplies, requests, one, other)
+          and place_in(order, one) < place_in(order, other) {
+        @is_fair_to(one, other)
+          or (turns_to(@turns, one) == round + 1
+            and turns_to(@turns, other) == round
+            and not @is_odd(one)
+            and not @is_odd(other))
+      }
+    }
+  }
+}
+
+proof fn one_more_turn_is_fair(
+  before: Rota,
+  after: Rota,
+  supplies: [Size],
+  requests: [Request],
+  order: [Size],
+  round: Size,
+  grove: Size,
+) {
+  require grove < requests.size,
+    round < requests[grove].turns,
+    after.has_odd_turn == before.has_odd_turn
+  require before.is_fair_midway(supplies, requests, order, round),
+    shares_shortages(before.turns, supplies, requests)
+  require every each in 0..requests.size {
+    turns_to(after.turns, each) == turns_to(before.turns, each) + Int(each == grove)
+  }
+
+  require every each in 0..requests.size {
+    if draw_alike(supplies, requests, grove, each) {
+      not before.is_odd(each)
+        and turns_to(before.turns, each)
+          == min(round + Int(place_in(order, each) < place_in(order, grove)), requests[each].turns)
+    }
+  }
+
+  claim after.is_fair_midway(supplies, requests, order, round)
+  claim shares_shortages(after.turns, supplies, requests)
+
+  prove draw_alike(supplies, requests, grove, grove)
+  prove every each in 0..requests.size {
+    draw_alike(supplies, requests, grove, each) == draw_alike(supplies, requests, each, grove)
+  }
+}
+
+proof fn exhausted_wells_give_to_the_cut_off(
+  rota: Rota,
+  supplies: [Size],
+  requests: [Request],
+  exhausted: Set<Size>,
+) {
+  require names_real_wells(requests, supplies.size),
+    rota.is_sound(supplies, requests),
+    rota.is_closed(requests, exhausted)
+  claim every turn in rota.turns {
+    exhausted.has(turn.well) == is_cut_off(supplies, requests, exhausted, turn.grove)
+  }
+
+  prove every turn in rota.turns { turns_from(rota.turns, turn.well) > 0 }
+}
+
+pub proof fn places_are_distinct(order: [Size], groves: Size) {
+  require lists_each_once(order, groves)
+  claim every grove in 0..groves {
+    0 <= place_in(order, grove) < order.size and order[place_in(order, grove)] == grove
+  }
+
+  claim every place, grove in order { place_in(order, grove) == place }
+
+  prove every grove in 0..groves { order.has(grove) } by { count_of_positive(order, grove) }
+  prove every place, grove in order { place_in(order, grove) == place } by {
+    prove order.count_of(grove) == 1
+    prove order.count_of(grove) == order[..place].count_of(grove) + order[place..].count_of(grove)
+    count_of_positive(order[place..], grove)
+    count_of_positive(order[..place], grove)
+  }
+}
+
+proof fn odd_turns_go_to_the_back(before: [Size], after: [Size], is_odd: [Bool]) {
+  require lists_each_once(before, is_odd.size), lists_each_once(after, is_odd.size)
+  require every j in 0..after.size {
+    every i in 0..j {
+      if is_odd[after[i]] == is_odd[after[j]] {
+        appears_before(before, after[i], after[j])
+      } else {
+        is_odd[after[j]]
+      }
+    }
+  }
+
+  claim every one in 0..is_odd.size {
+    every other in 0..is_odd.size {
+      (place_in(after, one) < place_in(after, other))
+        == if is_odd[one] == is_odd[other] {
+          place_in(before, one) < place_in(before, other)
+        } else {
+          is_odd[other]
+        }
+    }
+  }
+
+  places_are_distinct(before, is_odd.size)
+  places_are_distinct(after, is_odd.size)
+}
