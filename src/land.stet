@@ -35,6 +35,10 @@ pub const plots: List<Plot> =
 
 pub fn Plot.index(self) -> PlotIndex { @row * columns + @column }
 
+pub proof fn plots_are_in_order() {
+  claim plots.size == plot_count and every at, plot in plots { plot.index() == at }
+}
+
 // Returns the square of the distance between two plots.
 pub fn Plot.squared_distance(self, other: Plot) -> Int {
   (@column - other.column).pow(2) + (@row - other.row).pow(2)

@@ -90,6 +90,15 @@ test "groves that share a fresh well and a brackish one get the same salt" {
   expect oasis.soil(each(field, neighbor)).salt == 24 * turns * (2 + 7)
 }
 
+test "a turn has the salt of its own well, whatever other wells there are" {
+  (bottom, salt) = each((15 * meter, 2), (9 * meter, 4), (0, 7))
+  var oasis = one_grove(3, Well { bottom })
+  elsewhere = each(Plot { column: 2, row: 1 }, Plot { column: 22, row: 9 })
+  oasis.set_site(elsewhere, :well(Well { bottom: each(0, 14 * meter) }))
+  oasis.pass_week(0, :winter, :usual)
+  expect oasis.soil(field).salt == 3 * salt
+}
+
 test "a deep well can dry up a shallow neighbor" {
   shallow = Well { bottom: aquifer.untouched.level(well_plot) - meter }
   var oasis = one_grove(4, shallow)

@@ -37,6 +37,7 @@ pub spec fn keeps_salt_unless_drained(before: Soil, after: Soil) -> Bool {
 pub fn Soil.irrigate(edit self, water: Size, salt: Size) {
   claim @moisture == old @moisture + water and @water_received == old @water_received + water
   claim @salt == old @salt + salt and @water_drained == old @water_drained
+  claim @salt_received == old @salt_received + salt
 
   @moisture += water
   @water_received += water

@@ -35,7 +35,23 @@ pub fn Well.standing_turns(self, level: Height) -> Size { max(level - @bottom, 0
 pub fn Well.supply(self, level: Height) -> Size { min(@share, @standing_turns(level)) }
 
 // Returns the units of salt in one turn of its water.
-pub fn Well.salinity(self) -> Size { 2 + max(brackish_level - @bottom, 0).ceil_div(3 * meter) }
+pub fn Well.salinity(self) -> Size {
+  claim result == salt_in_turn(@bottom)
+
+  2 + max(brackish_level - @bottom, 0).ceil_div(3 * meter)
+}
+
+// A turn brings 2 units, and 1 more for each 3 m, or part of that, of the well that's below 13 m.
+pub spec fn salt_in_turn(bottom: Height) -> Int {
+  match bottom {
+    0..=999 => 7
+    1000..=3999 => 6
+    4000..=6999 => 5
+    7000..=9999 => 4
+    10_000..=12_999 => 3
+    else => 2
+  }
+}
 
 test "a well gives its share, or as much as stands in it" {
   (level, turns) = each((9000, 0), (10_000, 0), (10_031, 0), (10_100, 3), (15_000, 8))
