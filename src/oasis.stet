@@ -68,21 +68,80 @@ pub fn Oasis.groves(self) -> List<(Plot, Grove)> {
 pub fn Oasis.pass_week(edit self, week: Size, season: Season, weather: Weather) {
   claim fields_keep_salt(old @soils, @soils)
 
+  // The wells are pumped, and then the groundwater moves, fed by the hills of this year's weather.
+  claim any pumped: List<Int> {
+    is_pumped_down(old @aquifer.levels, pumped, @sites)
+      and aquifer.is_week_later(pumped, @aquifer.levels, weather.hill_level)
+  }
+
+  // A well gives whole turns, and no more than its share or than stands above its bottom.
+  claim every at, site in old @sites {
+    if site is :well(before) {
+      @sites[at] is :well(after)
+        and after.bottom == before.bottom
+        and after.share == before.share
+        and after.last_turns <= before.share
+        and after.last_turns * turn_water <= max((old @aquifer.levels)[at] - before.bottom, 0)
+    }
+  }
+
+  // Only groves get water or salt. Each gets the turns that it shows, and no more than it asks for.
+  claim every at, site in old @sites {
+    if site is :grove(before) {
+      @sites[at] is :grove(after)
+        and after.last_turns is some(got)
+        and got <= before.turns
+        and after.turns == before.turns
+        and @soils[at].water_received == (old @soils)[at].water_received + got * turn_water
+    } else {
+      @soils[at].water_received == (old @soils)[at].water_received
+        and @soils[at].salt_received == (old @soils)[at].salt_received
+    }
+  }
+
+  // The season and the weather decide how much of its water a field loses.
+  claim every at, field in old @soils {
+    @soils[at].water_evaporated - field.water_evaporated == min(
+      climate.thirst(season, weather),
+      field.moisture + @soils[at].water_received - field.water_received,
+    )
+  }
+
   turns = @water_groves(week)
+  spec watered = self
   thirst = climate.thirst(season, weather)
   for at in 0..plot_count {
+    invariant identical(@aquifer, watered.aquifer)
+    invariant every each in at..plot_count {
+      @soils[each] == watered.soils[each] and @sites[each] == watered.sites[each]
+    }
+
+    invariant every each in 0..at {
+      has_dried(watered.soils[each], @soils[each], thirst)
+        and has_noted(watered.sites[each], @sites[each], turns[each])
+    }
+
     drunk = @soils[at].evaporate(thirst)
     @soils[at].drain()
     if edit @sites[at] is :grove(palms) { palms.live_week(turns[at], thirst, drunk) }
     if edit @sites[at] is :well(source) { source.last_turns = turns[at] }
   }
 
+  prove is_pumped_down(old @aquifer.levels, watered.aquifer.levels, @sites)
   @aquifer.pass_week(weather.hill_level)
 }
 
 // Carries out a week's rota. Returns how many turns each plot gave or received.
 fn Oasis.water_groves(edit self, week: Size) -> List<Size> {
-  claim fields_keep_salt(old @soils, @soils)
+  claim fields_keep_salt(old @soils, @soils) and has_carried(old self, self, result)
+  claim has_same_layout(old @sites, @sites)
+  claim every at, site in old @sites {
+    match site {
+      :well(source) => result[at] <= source.supply((old @aquifer.levels)[at])
+      :grove(palms) => result[at] <= palms.turns
+      :bare | :dead_palms => true
+    }
+  }
 
   wells = @wells()
   groves = @groves()
@@ -96,12 +155,30 @@ fn Oasis.water_groves(edit self, week: Size) -> List<Size> {
   queue.sort_by(at => groves[at].1.queue_place)
   dealt = rota.deal(supplies, requests, edit queue, week)
   turns = @carry_turns(dealt, wells, groves)
+  @keep_queue(queue, groves)
+  turns
+}
+
+fn Oasis.keep_queue(edit self, queue: [Size], groves: [(Plot, Grove)]) {
+  proved require lists_groves(groves, @sites), rota.lists_each_once(queue, groves.size)
+  claim has_same_layout(old @sites, @sites)
+  claim every at, (plot, _) in groves {
+    @site(plot) is :grove(palms) and palms.queue_place == rota.place_in(queue, at) + 1
+  }
+
+  claim @soils == old @soils and identical(@aquifer, old @aquifer)
+
+  proof rota.places_are_distinct(queue, groves.size)
   for place, at in queue {
+    invariant has_same_layout(old @sites, @sites)
+    invariant every each, (plot, _) in groves {
+      rota.place_in(queue, each) >= place
+        or (@site(plot) is :grove(palms) and palms.queue_place == rota.place_in(queue, each) + 1)
+    }
+
     (plot, _) = groves[at]
     if edit @sites[plot.index()] is :grove(palms) { palms.queue_place = place + 1 }
   }
-
-  turns
 }
 
 fn wells_in_reach(wells: [(Plot, Well)], field: Plot) -> List<Size> {
@@ -263,5 +340,41 @@ spec fn has_carried(before: Oasis, after: Oasis, turns: [Size]) -> Bool {
       and after.soils[at].water_received == before.soils[at].water_received + poured
       and after.soils[at].moisture == before.soils[at].moisture + poured
       and (poured > 0 or after.soils[at] == before.soils[at])
+  }
+}
+
+// Says that the wells and groves, and what they're set to give or get, haven't changed.
+spec fn has_same_layout(before: [Site], after: [Site]) -> Bool {
+  before.size == after.size and every at, site in before {
+    if site is :grove(was) {
+      after[at] is :grove(now) and now.turns == was.turns
+    } else {
+      after[at] == site
+    }
+  }
+}
+
+// Says that the level under each well is down by the turns that it shows, and no other has changed.
+spec fn is_pumped_down(before: [Int], after: [Int], sites: [Site]) -> Bool {
+  before.size == sites.size and after.size == sites.size and every at, site in sites {
+    after[at] == before[at] - if site is :well(source) { source.last_turns * turn_water } else { 0 }
+  }
+}
+
+spec fn has_dried(before: Soil, after: Soil, thirst: Int) -> Bool {
+  keeps_salt_unless_drained(before, after)
+    and after.water_received == before.water_received
+    and after.salt_received == before.salt_received
+    and after.water_evaporated == before.water_evaporated + min(thirst, before.moisture)
+}
+
+spec fn has_noted(before: Site, after: Site, turns: Size) -> Bool {
+  match before {
+    :well(source) => after == :well(Well { ..source, last_turns: turns })
+    :grove(was) => after is :grove(now)
+      and now.last_turns == turns
+      and now.turns == was.turns
+      and now.queue_place == was.queue_place
+    :bare | :dead_palms => after == before
   }
 }

@@ -99,6 +99,26 @@ test "a turn has the salt of its own well, whatever other wells there are" {
   expect oasis.soil(field).salt == 3 * salt
 }
 
+test "a wet year lets more in from the hills, and a dry one less" {
+  (weather, change): (Weather, Int) = each((:wet, 25), (:usual, 0), (:dry, -25))
+  var usual = Oasis.new(), oasis = Oasis.new()
+  usual.pass_week(0, :winter, :usual)
+  oasis.pass_week(0, :winter, weather)
+
+  // The hills' level is 6 m from its usual one, and a 240th of that reaches each of their plots.
+  for plot in plots {
+    expect oasis.aquifer.level(plot) - usual.aquifer.level(plot)
+      == if plot.terrain() == :hills { change } else { 0 }
+  }
+}
+
+test "a dry year makes a field thirstier at once, and a wet one less so" {
+  (weather, lost): (Weather, Int) = each((:wet, 132), (:usual, 144), (:dry, 165))
+  var oasis = one_grove(6)
+  oasis.pass_week(0, :summer, weather)
+  expect oasis.soil(field).water_evaporated == lost
+}
+
 test "a deep well can dry up a shallow neighbor" {
   shallow = Well { bottom: aquifer.untouched.level(well_plot) - meter }
   var oasis = one_grove(4, shallow)
