@@ -3,7 +3,7 @@ import ./aquifer { Aquifer }
 import ./climate { Season, Weather }
 import ./grove { Grove }
 import ./land { Plot, plot_count, plots }
-import ./rota { Request, Turn, turns_from, turns_to }
+import ./rota { Request, Turn, place_in, turns_from, turns_to }
 import ./soil { Soil, keeps_salt_unless_drained }
 import ./well { Well, salt_in_turn, turn_water }
 
@@ -107,6 +107,26 @@ pub fn Oasis.pass_week(edit self, week: Size, season: Season, weather: Weather) 
     )
   }
 
+  // The rota is dealt for the real wells and groves, and the fields get just what it gives them.
+  claim rota.deal.calls.size == 1
+  claim every rota.deal(supplies, requests, _, rota_week) returned dealt {
+    rota_week == week
+      and has_followed(
+        dealt,
+        supplies,
+        requests,
+        old self,
+        self,
+        (old self).wells(),
+        (old self).groves(),
+      )
+  }
+
+  // Groves that draw on the same wells go short together.
+  claim every one in plots {
+    every other in plots { is_fair_week(old self, self, one, other) }
+  }
+
   turns = @water_groves(week)
   spec watered = self
   thirst = climate.thirst(season, weather)
@@ -143,6 +163,24 @@ fn Oasis.water_groves(edit self, week: Size) -> List<Size> {
     }
   }
 
+  claim rota.deal.calls.size == 1
+  claim every rota.deal(supplies, requests, _, rota_week) returned dealt {
+    rota_week == week
+      and has_followed(
+        dealt,
+        supplies,
+        requests,
+        old self,
+        self,
+        (old self).wells(),
+        (old self).groves(),
+      )
+  }
+
+  claim every one in plots {
+    every other in plots { is_fair_week(old self, self, one, other) }
+  }
+
   wells = @wells()
   groves = @groves()
   supplies = wells.map(((plot, source)) => source.supply(@aquifer.level(plot)))
@@ -151,19 +189,31 @@ fn Oasis.water_groves(edit self, week: Size) -> List<Size> {
     wells: wells_in_reach(wells, plot),
   })
 
-  var queue = List.filled_by(groves.size, at => Size(at))
-  queue.sort_by(at => groves[at].1.queue_place)
+  prove describes(supplies, requests, self, wells, groves)
+  var queue = queue_of(groves)
+  spec first_queue = queue
   dealt = rota.deal(supplies, requests, edit queue, week)
   turns = @carry_turns(dealt, wells, groves)
   @keep_queue(queue, groves)
+  proof week_is_fair(old self, self, dealt, supplies, requests, wells, groves, first_queue, queue)
   turns
+}
+
+fn queue_of(groves: [(Plot, Grove)]) -> List<Size> {
+  claim rota.lists_each_once(result, groves.size)
+  claim is_in_queue_order(result, groves)
+
+  var queue = List.filled_by(groves.size, at => Size(at))
+  queue.sort_by(at => groves[at].1.queue_place)
+  proof rota.places_are_distinct(queue, groves.size)
+  queue
 }
 
 fn Oasis.keep_queue(edit self, queue: [Size], groves: [(Plot, Grove)]) {
   proved require lists_groves(groves, @sites), rota.lists_each_once(queue, groves.size)
   claim has_same_layout(old @sites, @sites)
   claim every at, (plot, _) in groves {
-    @site(plot) is :grove(palms) and palms.queue_place == rota.place_in(queue, at) + 1
+    @site(plot) is :grove(palms) and palms.queue_place == place_in(queue, at) + 1
   }
 
   claim @soils == old @soils and identical(@aquifer, old @aquifer)
@@ -172,8 +222,8 @@ fn Oasis.keep_queue(edit self, queue: [Size], groves: [(Plot, Grove)]) {
   for place, at in queue {
     invariant has_same_layout(old @sites, @sites)
     invariant every each, (plot, _) in groves {
-      rota.place_in(queue, each) >= place
-        or (@site(plot) is :grove(palms) and palms.queue_place == rota.place_in(queue, each) + 1)
+      place_in(queue, each) >= place
+        or (@site(plot) is :grove(palms) and palms.queue_place == place_in(queue, each) + 1)
     }
 
     (plot, _) = groves[at]
@@ -335,11 +385,11 @@ spec fn salt_brought(dealt: [Turn], wells: [(Plot, Well)], grove: Int) -> Int {
 spec fn has_carried(before: Oasis, after: Oasis, turns: [Size]) -> Bool {
   turns.size == plot_count and every at in 0..plot_count {
     lifted = if before.sites[at] is :well(_) { turns[at] * turn_water } else { 0 }
-    poured = if before.sites[at] is :grove(_) { turns[at] * turn_water } else { 0 }
+    given = if before.sites[at] is :grove(_) { turns[at] * turn_water } else { 0 }
     after.aquifer.levels[at] == before.aquifer.levels[at] - lifted
-      and after.soils[at].water_received == before.soils[at].water_received + poured
-      and after.soils[at].moisture == before.soils[at].moisture + poured
-      and (poured > 0 or after.soils[at] == before.soils[at])
+      and after.soils[at].water_received == before.soils[at].water_received + given
+      and after.soils[at].moisture == before.soils[at].moisture + given
+      and (given > 0 or after.soils[at] == before.soils[at])
   }
 }
 
@@ -376,5 +426,88 @@ spec fn has_noted(before: Site, after: Site, turns: Size) -> Bool {
       and now.turns == was.turns
       and now.queue_place == was.queue_place
     :bare | :dead_palms => after == before
+  }
+}
+
+// Says that the rota was told what each well can give, what each grove wants, and which are in
+// reach.
+spec fn describes(
+  supplies: [Size],
+  requests: [Request],
+  place: Oasis,
+  wells: [(Plot, Well)],
+  groves: [(Plot, Grove)],
+) -> Bool {
+  supplies.size == wells.size
+    and requests.size == groves.size
+    and (every at, (plot, source) in wells {
+      supplies[at] == source.supply(place.aquifer.level(plot))
+    })
+    and every at, (field, palms) in groves {
+      requests[at].turns == palms.turns and every each, (plot, _) in wells {
+        requests[at].wells.has(each) == well.reaches(plot, field)
+      }
+    }
+}
+
+spec fn has_followed(
+  dealt: [Turn],
+  supplies: [Size],
+  requests: [Request],
+  before: Oasis,
+  after: Oasis,
+  wells: [(Plot, Well)],
+  groves: [(Plot, Grove)],
+) -> Bool {
+  describes(supplies, requests, before, wells, groves) and every at, (plot, _) in groves {
+    poured(before, after, plot) == turns_to(dealt, at) * turn_water
+      and after.soil(plot).salt_received
+        == before.soil(plot).salt_received + salt_brought(dealt, wells, at)
+  }
+}
+
+spec fn poured(before: Oasis, after: Oasis, plot: Plot) -> Int {
+  after.soil(plot).water_received - before.soil(plot).water_received
+}
+
+// Says that the same wells reach two fields, apart from any that are dry or have no share.
+spec fn have_same_wells(place: Oasis, one: Plot, other: Plot) -> Bool {
+  every plot in plots {
+    if place.site(plot) is :well(source) and source.supply(place.aquifer.level(plot)) > 0 {
+      well.reaches(plot, one) == well.reaches(plot, other)
+    }
+  }
+}
+
+// Says that one grove is ahead of another in the queue for odd turns.
+spec fn is_ahead(place: Oasis, one: Plot, other: Plot) -> Bool {
+  place.site(one) is :grove(first)
+    and place.site(other) is :grove(second)
+    and (first.queue_place < second.queue_place
+      or (first.queue_place == second.queue_place and one.index() < other.index()))
+}
+
+// A grove that's short is at most a turn behind another on the same wells. If they ask for the same
+// turns, it gains one on the other only by falling behind it in the queue, and gets ahead again
+// only by losing one. So over any run of such weeks, their totals differ by one turn at most.
+spec fn is_fair_week(before: Oasis, after: Oasis, one: Plot, other: Plot) -> Bool {
+  :grove(first) = before.site(one) else return true
+  :grove(second) = before.site(other) else return true
+  if not have_same_wells(before, one, other) { return true }
+
+  lead = poured(before, after, one) - poured(before, after, other)
+  places_lost = Int(is_ahead(before, one, other)) - Int(is_ahead(after, one, other))
+  (poured(before, after, one) == first.turns * turn_water or lead >= -turn_water)
+    and (first.turns != second.turns or lead == places_lost * turn_water)
+}
+
+// Groves that have the same place, as new ones do, queue in the order of their plots.
+spec fn is_in_queue_order(queue: [Size], groves: [(Plot, Grove)]) -> Bool {
+  every one, (_, first) in groves {
+    every other, (_, second) in groves {
+      (place_in(queue, one) < place_in(queue, other))
+        == (first.queue_place < second.queue_place
+          or (first.queue_place == second.queue_place and one < other))
+    }
   }
 }

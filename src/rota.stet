@@ -72,6 +72,26 @@ pub spec fn shares_shortages(turns: [Turn], supplies: [Size], requests: [Request
   }
 }
 
+// Says that a grove gains a turn on a peer only by giving up its place ahead of it, and gets that
+// place back only when the peer has caught up. So over any run of weeks they're within one turn.
+pub spec fn rotates_odd_turns(
+  turns: [Turn],
+  supplies: [Size],
+  requests: [Request],
+  before: [Size],
+  after: [Size],
+) -> Bool {
+  every one in 0..requests.size {
+    every other in 0..requests.size {
+      if are_peers(supplies, requests, one, other) {
+        turns_to(turns, one) - turns_to(turns, other)
+          == Int(place_in(before, one) < place_in(before, other))
+            - Int(place_in(after, one) < place_in(after, other))
+      }
+    }
+  }
+}
+
 pub spec fn place_in(queue: [Size], grove: Int) -> Int {
   queue.find_where(each => each == grove) else queue.size
 }
@@ -100,17 +120,7 @@ pub fn deal(
   claim shares_shortages(result, supplies, requests)
   claim lists_each_once(queue, requests.size)
 
-  // A grove gains a turn on a peer only by giving up its place ahead of it, and it only gets that
-  // place back when the peer has caught up. So over any run of weeks they're within one turn.
-  claim every one in 0..requests.size {
-    every other in 0..requests.size {
-      if are_peers(supplies, requests, one, other) {
-        turns_to(result, one) - turns_to(result, other)
-          == Int(place_in(old queue, one) < place_in(old queue, other))
-            - Int(place_in(queue, one) < place_in(queue, other))
-      }
-    }
-  }
+  claim rotates_odd_turns(result, supplies, requests, old queue, queue)
 
   by_queue = deal_in_order(supplies, requests, queue)
   queue.sort_by(grove => by_queue.has_odd_turn[grove])

@@ -53,6 +53,15 @@ pub spec fn salt_in_turn(bottom: Height) -> Int {
   }
 }
 
+test "a well reaches a rounded square, seven plots across" {
+  center = Plot { column: 8, row: 5 }
+  reached = land.plots.filter(plot => reaches(center, plot))
+  for row, half_width in [-1, -1, 1, 2, 3, 3, 3, 2, 1, -1] {
+    expect reached.filter(plot => plot.row == row)
+      == land.plots.filter(plot => plot.row == row and (plot.column - 8).abs() <= half_width)
+  }
+}
+
 test "a well gives its share, or as much as stands in it" {
   (level, turns) = each((9000, 0), (10_000, 0), (10_031, 0), (10_100, 3), (15_000, 8))
   expect Well { bottom: 10_000, share: 8 }.supply(level) == turns
