@@ -56,7 +56,12 @@ pub fn Village.season(self) -> Season { Season.all[@seasons_passed % 4] }
 
 pub fn Village.weather(self) -> Weather { climate.weather(@seed, @year()) }
 
-pub fn Village.is_over(self) -> Bool { @families == 0 or @year() > term_years }
+pub fn Village.is_over(self) -> Bool {
+  // Play ends after forty years, or early if the last family leaves.
+  claim result == (@seasons_passed >= 160 or @families == 0)
+
+  @families == 0 or @year() > term_years
+}
 
 // Carries out an order, and returns what it cost.
 pub fn Village.order(edit self, plot: Plot, order: Order) -> Size {
@@ -82,6 +87,29 @@ pub fn Village.set_all_turns(edit self, turns: Turns) {
 // This does nothing once the game is over.
 pub fn Village.pass_season(edit self) {
   claim fields_keep_salt(old @oasis.soils, @oasis.soils)
+
+  claim if (old self).is_over() {
+    identical(self, old self)
+  } else {
+    @seasons_passed == old @seasons_passed + 1
+      and @seed == old @seed
+      and Oasis.pass_week.calls.size == 12
+  }
+
+  // Weeks are numbered from the start of the game, and have the season and weather of their date.
+  claim before Oasis.pass_week(_, week, season, weather) {
+    week == 12 * old @seasons_passed + Oasis.pass_week.calls.size
+      and Int(season) == week / 12 % 4
+      and weather == climate.weather(old @seed, week / 48 + 1)
+  }
+
+  // The year is reckoned once, after the last week of autumn. Until then nobody eats or leaves.
+  claim Village.close_year.calls.size
+    == Int(not (old self).is_over() and old @seasons_passed % 4 == 3)
+  claim before Village.close_year(_) { Oasis.pass_week.calls.size == 12 }
+  claim if old @seasons_passed % 4 != 3 {
+    @store == old @store and @families == old @families and @record == old @record
+  }
 
   if @is_over() { return }
   for week in 0..weeks_per_season {

@@ -1,3 +1,5 @@
+import ./helpers
+
 fn Village.pass_years(edit self, years: Int) {
   for _ in 0..4 * years { @pass_season() }
 }
@@ -45,6 +47,54 @@ test "time stops at the end of the term" {
   expect not village.is_over()
   village.pass_years(5)
   expect village.is_over() and village.record.size == 40
+}
+
+test "the game ends when the last family leaves, and not before" {
+  var village = Village { seed: 1, oasis: helpers.drained_oasis(), store: 0, families: 2 }
+  village.pass_years(1)
+  expect village.families == 1 and not village.is_over()
+  village.pass_years(1)
+  expect village.families == 0 and village.is_over()
+
+  ended = village
+  village.pass_years(1)
+  expect village == ended and village.record.map(entry => entry.arrivals) == [-1, -1]
+}
+
+test "more linked groves than a season has weeks still take turns at the saltier well" {
+  (fresh, brackish) = (Plot { column: 6, row: 5 }, Plot { column: 7, row: 5 })
+  var place = Oasis.new()
+  place.set_site(fresh, :well(Well { bottom: well.brackish_level }))
+  place.set_site(brackish, :well(Well { bottom: 0 }))
+  fields = land.plots.filter(
+    plot => place.site(plot) is :bare and well.reaches(fresh, plot) and well.reaches(brackish, plot)
+  )
+  for plot in fields.first_items(13) { place.set_site(plot, :grove(Grove.new(10))) }
+
+  // The wells give 20 and 19 turns a week, and in 13 seasons each grove is first 12 times.
+  var village = Village { seed: 1, oasis: place }
+  for _ in 0..13 { village.pass_season() }
+  expect village.oasis.groves().map(((plot, _)) => village.oasis.soil(plot).salt_received)
+    == List.filled(13, Size(12 * (20 * 2 + 19 * 7)))
+}
+
+test "each year's weather reaches the hills and the fields" {
+  var village = Village.new(1), inflows = List<Int>(), losses = List<Int>()
+  village.set_all_turns(4)
+  for _ in 0..7 {
+    before = village.oasis
+    village.pass_years(1)
+    inflows.push(village.oasis.aquifer.received - before.aquifer.received)
+    losses.push(
+      village.oasis.soil(first_groves[0]).water_evaporated
+        - before.soil(first_groves[0]).water_evaporated
+    )
+  }
+
+  expect village.record.map(entry => entry.weather)
+    == [:usual, :dry, :dry, :dry, :usual, :usual, :wet]
+  expect inflows[1] < inflows[0] * 3 / 4 and inflows[6] > inflows[0] * 5 / 4
+  expect losses[0] == 12 * (48 + 96 + 144 + 96) and losses[1] == 12 * (55 + 110 + 165 + 110)
 }
 
 type Near = Int where 0 <= it < 5

@@ -1,0 +1,21 @@
+// What the tests of several modules share.
+import ./grove { Grove }
+import ./land { plots }
+import ./oasis { Oasis }
+import ./well { Well }
+
+// Returns an oasis that was pumped until its pool dried up, and then cleared.
+pub fn drained_oasis() -> Oasis {
+  var place = Oasis.new()
+  for plot in plots.filter(plot => plot.terrain() == :silt) {
+    is_well = (plot.column + 2 * plot.row) % 5 == 0
+    place.set_site(
+      plot,
+      if is_well { :well(Well { bottom: 0 }) } else { :grove(Grove.new().with_turns(6)) },
+    )
+  }
+
+  for week in 0..5 * 48 { place.pass_week(week, :summer, :usual) }
+  for plot in plots { place.set_site(plot, :bare) }
+  place
+}
