@@ -71,10 +71,31 @@ pub fn Grove.live_week(edit self, turns_given: Size, thirst: Size, drunk: Size) 
 // Returns the baskets picked, of the `full_crop` that grown and healthy palms would bear here.
 pub fn Grove.harvest(edit self, full_crop: Size, salt_damage: Percent) -> Size {
   claim result <= full_crop
+  claim result == crop(old self, full_crop, salt_damage)
+
+  // Grown palms that lack nothing bear it all.
+  claim if old @weeks_old >= 5 * 48 and old @missed == 0 and salt_damage == 0 {
+    result == full_crop
+  }
+
+  // Palms only die at a second harvest in a row that thirst and salt have left nothing of.
+  claim @is_dead() == (old @failed_years > 0 and vigor(old self, salt_damage) == 0)
+  claim (@failed_years > 0) == (vigor(old self, salt_damage) == 0)
+  claim @thirst_damage() == 0 and @turns == old @turns and @queue_place == old @queue_place
 
   strength = (100 - @thirst_damage()) * (100 - salt_damage) / 100
   @failed_years = if strength == 0 { @failed_years + 1 } else { 0 }
   @missed = 0
   @wanted = 0
   (full_crop * @maturity() * strength + 5000) / 10_000
+}
+
+// The percentage of a crop that thirst and salt leave.
+pub spec fn vigor(palms: Grove, salt_damage: Percent) -> Int {
+  (100 - palms.thirst_damage()) * (100 - salt_damage) / 100
+}
+
+// To the nearest basket.
+pub spec fn crop(palms: Grove, full_crop: Int, salt_damage: Percent) -> Int {
+  (full_crop * palms.maturity() * vigor(palms, salt_damage) + 5000) / 10_000
 }

@@ -325,10 +325,21 @@ fn Oasis.carry_turn(edit self, from: Plot, source: Well, to: Plot) {
 }
 
 pub fn Oasis.harvest(edit self) -> Harvest {
-  claim @soils == old @soils
+  claim @soils == old @soils and identical(@aquifer, old @aquifer)
+  claim result.baskets == plots.sum(plot => crop_at(old self, plot))
+  claim result.groves_lost == plots.count(plot => dies_at_harvest(old self, plot))
 
+  // A grove that lives keeps its turns and its place in the queue, and nothing else is touched.
+  claim every plot in plots { is_harvested(old self, self, plot) }
+
+  proof land.plots_are_in_order()
   var harvest = Harvest {}
-  for plot in plots {
+  for done, plot in plots {
+    invariant harvest.baskets == plots[..done].sum(each => crop_at(old self, each))
+    invariant harvest.groves_lost == plots[..done].count(each => dies_at_harvest(old self, each))
+    invariant every at in 0..done { is_harvested(old self, self, plots[at]) }
+    invariant every at in done..plot_count { @sites[at] == (old @sites)[at] }
+
     salt_damage = @soil(plot).salt_damage()
     edit site = @sites[plot.index()]
     if edit site is :grove(palms) {
@@ -510,4 +521,28 @@ spec fn is_in_queue_order(queue: [Size], groves: [(Plot, Grove)]) -> Bool {
           or (first.queue_place == second.queue_place and one < other))
     }
   }
+}
+
+// A full crop is 12 baskets on silt, and 10 on gravel.
+pub spec fn crop_at(place: Oasis, plot: Plot) -> Int {
+  :grove(palms) = place.site(plot) else return 0
+  full_crop = match plot.terrain() {
+    :silt => 12
+    :gravel => 10
+    :hills | :pool_bed => 0
+  }
+
+  grove.crop(palms, full_crop, place.soil(plot).salt_damage())
+}
+
+pub spec fn dies_at_harvest(place: Oasis, plot: Plot) -> Bool {
+  place.site(plot) is :grove(palms)
+    and palms.failed_years > 0
+    and grove.vigor(palms, place.soil(plot).salt_damage()) == 0
+}
+
+spec fn is_harvested(before: Oasis, after: Oasis, plot: Plot) -> Bool {
+  :grove(was) = before.site(plot) else return after.site(plot) == before.site(plot)
+  if dies_at_harvest(before, plot) { return after.site(plot) == :dead_palms }
+  after.site(plot) is :grove(now) and now.turns == was.turns and now.queue_place == was.queue_place
 }

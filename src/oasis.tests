@@ -37,6 +37,14 @@ test "three turns give a full harvest at first, but all of their salt stays" {
   expect oasis.soil(field).salt == 12 * 48 * 3 * 2 and oasis.soil(field).water_drained == 0
 }
 
+test "a healthy grove bears 12 baskets on silt, and 10 on gravel" {
+  (column, baskets) = each((11, 12), (10, 10))
+  var oasis = Oasis.new()
+  oasis.set_site(well_plot, :well(Well { bottom: 15 * meter }))
+  oasis.add_grove(Plot { column, row: 6 }, 4)
+  expect oasis.pass_years(1) == Harvest { baskets, groves_lost: 0 }
+}
+
 test "four turns of fresh water keep a field sweet" {
   var oasis = one_grove(4)
   expect oasis.pass_years(40).baskets == 12 and oasis.soil(field).salt_damage() == 0
