@@ -33,6 +33,16 @@ pub fn reckon(store: Size, families: Size, income: Size) -> Reckoning {
   // Nobody settles unless it would have fed them too.
   claim if result.families > families { result.families * ration <= income }
 
+  // Two come at most, and at most half leave, rounded up.
+  claim families / 2 <= result.families <= families + 2
+
+  // While there's enough, a tenth of the store goes bad, each family eats 6, and the rest is kept.
+  claim if store - store / 10 + income >= 6 * families {
+    result.store == store - store / 10 + income - 6 * families and result.families >= families
+  } else {
+    result.families < families
+  }
+
   food = store - store / spoilage + income
   need = families * ration
   if food < need {
@@ -53,6 +63,8 @@ test "families settle when there's food to spare, and half a year's in the store
   expect reckon(30, 10, 200) == Reckoning { store: 167, families: 12 }
   expect reckon(30, 10, 65) == Reckoning { store: 32, families: 10 }
   expect reckon(0, 10, 80) == Reckoning { store: 20, families: 10 }
+  expect reckon(0, 10, 89) == Reckoning { store: 29, families: 10 }
+  expect reckon(0, 10, 90) == Reckoning { store: 30, families: 12 }
 }
 
 test "the store covers a bad year, and after that families leave" {

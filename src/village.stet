@@ -2,8 +2,8 @@
 import ./climate { Season, Weather, weeks_per_season }
 import ./economy
 import ./grove { Grove, Turns }
-import ./land { Plot }
-import ./oasis { Oasis, fields_keep_salt }
+import ./land { Plot, plots }
+import ./oasis { Oasis, crop_at, dies_at_harvest, fields_keep_salt }
 import ./orders { Order, Refusal }
 import ./well { Well }
 
@@ -121,7 +121,25 @@ pub fn Village.pass_season(edit self) {
 }
 
 fn Village.close_year(edit self) {
-  claim @oasis.soils == old @oasis.soils
+  claim @oasis.soils == old @oasis.soils and identical(@oasis.aquifer, old @oasis.aquifer)
+
+  // The record gains an entry, which is true of the year that has just ended.
+  claim @record.size == old @record.size + 1 and (old @record).is_prefix_of(@record)
+  claim @record.last() is some(entry)
+    and is_true_entry(entry, old self, self)
+    and entry.weather == (old self).weather()
+    and entry.pool_percent == @oasis.aquifer.pool_percent()
+
+  // Each entry has just its own year's pumping, so together they have all of it.
+  claim @record.sum(entry => entry.turns_pumped) == @oasis.aquifer.pumped / well.turn_water
+
+  // The year's income is its harvest and its tolls.
+  claim @record.last() is some(entry)
+    and economy.Reckoning { store: @store, families: @families } == economy.reckon(
+      old @store,
+      old @families,
+      entry.harvest + economy.tolls(entry.pool_percent),
+    )
 
   harvest = @oasis.harvest()
   pool_percent = @oasis.aquifer.pool_percent()
@@ -141,4 +159,13 @@ fn Village.close_year(edit self) {
 
   @store = after.store
   @families = after.families
+}
+
+spec fn is_true_entry(entry: Entry, before: Village, after: Village) -> Bool {
+  entry.year == before.seasons_passed / 4 + 1
+    and entry.harvest == plots.sum(plot => crop_at(before.oasis, plot))
+    and entry.groves_lost == plots.count(plot => dies_at_harvest(before.oasis, plot))
+    and entry.families == after.families
+    and entry.arrivals == after.families - before.families
+    and entry.salt_in_fields == after.oasis.soils.sum(field => field.salt)
 }

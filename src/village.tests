@@ -27,6 +27,20 @@ test "the first harvest comes after autumn, and goes into the record" {
   expect village.store == 80 - 8 + 48 + 19 - 60
 }
 
+test "the record gives each year its own pumping, and the groves that died in it" {
+  var village = Village.new(1)
+  village.pass_years(1)
+  for _ in 0..3 {
+    for plot in first_groves[..3] { _ = village.order(plot, :less) }
+  }
+
+  village.pass_years(4)
+  expect village.record.map(entry => entry.turns_pumped) == [576, 144, 144, 144, 144]
+  expect village.record.map(entry => entry.groves_lost) == [0, 0, 3, 0, 0]
+  expect village.record.map(entry => entry.year) == [1, 2, 3, 4, 5]
+  expect village.oasis.sites.count(site => site == :dead_palms) == 3
+}
+
 test "orders are paid for from the store, down to the last basket" {
   var village = Village.new(1)
   for column in 1..=10 { expect village.order(Plot { column, row: 2 }, :plant) == 8 }
