@@ -18,6 +18,12 @@ pub type App {
   // The game and the cursor as they were before each of this season's orders.
   before_orders: List<(Village, Plot)> = [],
 }
+  // Taking an order back never turns back time, puts water back or gets rid of salt.
+  claim every (earlier, _) in @before_orders {
+    earlier.seasons_passed == @game.seasons_passed
+      and earlier.oasis.soils == @game.oasis.soils
+      and identical(earlier.oasis.aquifer, @game.oasis.aquifer)
+  }
 
 pub type Page = oasis | record
 pub type Dialog = help | quit
@@ -50,6 +56,13 @@ pub fn App.move_cursor(edit self, east: Int, south: Int) {
 pub fn App.next_lens(edit self) { @lens = Lens.all[(Int(@lens) + 1) % Lens.all.size] }
 
 pub fn App.order(edit self, order: Order) {
+  // A refused order costs nothing, and any other can be taken back.
+  claim if @notice is :refusal(_) {
+    @game == old @game and @before_orders == old @before_orders
+  } else {
+    @before_orders == old @before_orders + [(old @game, old @cursor)]
+  }
+
   before = copy @game
   cost = @game.order(@cursor, order) catch refusal {
     @notice = :refusal(refusal.message)
@@ -85,6 +98,12 @@ pub fn App.copy_turns(edit self) {
 }
 
 pub fn App.undo(edit self) {
+  claim if (old @before_orders).last() is some((game, _)) {
+    @game == game
+  } else {
+    @game == old @game
+  }
+
   (game, cursor) = @before_orders.pop() else {
     @notice = :refusal("Only this season's orders can be taken back.")
     return

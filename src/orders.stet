@@ -32,6 +32,25 @@ pub table Refusal | message: Str {
 pub data Plan { site: Site, cost: Size = 0 }
 
 pub fn plan(place: Oasis, plot: Plot, order: Order) -> Plan {
+  claim if plot.terrain() is :hills | :pool_bed { fails }
+
+  // Open ground can always be dug or planted.
+  claim if plot.terrain() is :gravel | :silt
+      and place.site(plot) is :bare | :dead_palms
+      and order is :dig | :plant {
+    succeeds
+  }
+
+  // A meter costs 4 baskets and a grove costs 8. Everything else is free.
+  claim if succeeds {
+    match order {
+      :dig =>
+        result.site is :well(dug) and result.cost == 4 * meters_dug(place.site(plot), plot, dug)
+      :plant => result.site is :grove(_) and result.cost == 8
+      :clear | :more | :less => result.cost == 0
+    }
+  }
+
   if plot.terrain() == :hills { fail Refusal.in_hills }
   if plot.terrain() == :pool_bed { fail Refusal.in_pool }
 
@@ -52,7 +71,18 @@ pub fn plan(place: Oasis, plot: Plot, order: Order) -> Plan {
   }
 }
 
+// Part of a meter counts as a whole one.
+spec fn meters_dug(before: Site, plot: Plot, dug: Well) -> Int {
+  top = if before is :well(shaft) { shaft.bottom } else { plot.ground() }
+  (top - dug.bottom).ceil_div(1000)
+}
+
 fn new_well(ground: Height, level: Height) -> Plan {
+  // It goes two to three meters below the water, unless the bedrock stops it.
+  claim result.site is :well(dug)
+    and min(level, ground) - dug.bottom < 3000
+    and (dug.bottom == 0 or min(level, ground) - dug.bottom >= 2000)
+
   depth = (ground - min(level, ground) + first_sump).round_up(meter)
   bottom = max(ground - depth, 0)
   Plan { site: :well(Well { bottom }), cost: digging_cost(ground - bottom) }

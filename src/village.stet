@@ -68,6 +68,17 @@ pub fn Village.order(edit self, plot: Plot, order: Order) -> Size {
   claim if fails { identical(self, old self) }
   claim if succeeds { result <= old @store and @store == old @store - result }
 
+  // An order that has a plan is carried out whenever the store can pay for it.
+  claim if orders.plan(old @oasis, plot, order) returns planned {
+    succeeds == (planned.cost <= old @store)
+      and if succeeds { result == planned.cost and @oasis.site(plot) == planned.site }
+  } else {
+    fails
+  }
+
+  claim every at, site in old @oasis.sites { at == plot.index() or @oasis.sites[at] == site }
+  claim identical(self, Village { ..old self, oasis: @oasis, store: @store })
+
   // No order gets rid of salt, or finds new water.
   claim @oasis.soils == old @oasis.soils and identical(@oasis.aquifer, old @oasis.aquifer)
 
@@ -80,6 +91,7 @@ pub fn Village.order(edit self, plot: Plot, order: Order) -> Size {
 
 pub fn Village.set_all_turns(edit self, turns: Turns) {
   claim @oasis.soils == old @oasis.soils and identical(@oasis.aquifer, old @oasis.aquifer)
+  claim identical(self, Village { ..old self, oasis: @oasis })
 
   for (plot, palms) in @oasis.groves() { @oasis.set_site(plot, :grove(palms.with_turns(turns))) }
 }
