@@ -1,4 +1,5 @@
 // What the tests of several modules share.
+import extra/tui { Frame, Run }
 import ./grove { Grove }
 import ./land { plots }
 import ./oasis { Oasis }
@@ -18,4 +19,10 @@ pub fn drained_oasis() -> Oasis {
   for week in 0..5 * 48 { place.pass_week(week, :summer, :usual) }
   for plot in plots { place.set_site(plot, :bare) }
   place
+}
+
+// Returns the rows of a frame, with a run for each cell. Blanks at the end of a row are left out.
+pub fn cells(frame: Frame) -> List<List<Run>> {
+  frame.runs().map(row => row.flat_map(run => run.text.char_list()
+    .map(char => Run { text: "{char}", style: run.style })))
 }
