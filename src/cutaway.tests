@@ -1,10 +1,19 @@
+import ./helpers
 import ./village { Village }
 import ./well { Well }
 
-fn picture(place: Oasis) -> Text {
-  var frame = Frame.new((gutter + 2 * land.columns, 9))
+fn drawn(place: Oasis, rows: Int = 9) -> Frame {
+  var frame = Frame.new((gutter + 2 * land.columns, rows))
   draw(edit frame, place, village.first_well.row, 2)
-  frame.text()
+  frame
+}
+
+fn picture(place: Oasis) -> Text { drawn(place).text() }
+
+// Returns how many cells of a tall picture are all hollow, under each of these columns of plots.
+fn hollow_cells(place: Oasis, columns: [Int]) -> List<Int> {
+  rows = helpers.cells(drawn(place, 60))
+  columns.map(column => rows.count(row => row.get(gutter + 2 * column + 1)?.text == "░"))
 }
 
 test "a new village has a well and palms, but no hollow" {
@@ -17,6 +26,40 @@ test "a well that's dug to the bedrock is shown to its bottom" {
   var place = Oasis.new()
   place.set_site(village.first_well, :well(Well { bottom: 0 }))
   expect picture(place).lines()[8].starts_with(" 0") and picture(place).lines()[8].contains("╨")
+}
+
+test "the hollow is drawn deepest at the well, and spreads as the years pass" {
+  var game = Village.new(1)
+  _ = game.order(village.first_well, :dig)
+  game.set_all_turns(6)
+  for _ in 0..4 { game.pass_season() }
+  early = hollow_cells(game.oasis, [11, 9, 22])
+  for _ in 0..4 * 9 { game.pass_season() }
+  late = hollow_cells(game.oasis, [11, 9, 22])
+  expect early[0] > early[1] and late[0] > late[1] > early[1] and early[2] == 0
+}
+
+test "the head of a well is red when it can't give a whole turn" {
+  (water, tint) = each((-meter, paint.alarm), (31, paint.alarm), (32, paint.chalk))
+  var place = Oasis.new()
+  bottom = place.aquifer.level(village.first_well) - water
+  place.set_site(village.first_well, :well(Well { bottom }))
+  heads = helpers.cells(drawn(place)).flat_map(row => row.filter(cell => cell.text == "╥"))
+  expect heads.map(head => head.style.color) == [tint.color()]
+}
+
+test "dead palms are shown, and only those in the cutaway's own row" {
+  var place = Oasis.new()
+  place.set_site(Plot { column: 4, row: 6 }, :dead_palms)
+  for column in 4..7 { place.set_site(Plot { column, row: 5 }, :dead_palms) }
+  expect picture(place).count("†") == 1
+}
+
+test "the pool is drawn until it dries up" {
+  pool = Layer.pool.tint().color()
+  (place, has_pool) = each((Oasis.new(), true), (helpers.drained_oasis(), false))
+  expect helpers.cells(drawn(place, 20)).any(row => row.any(cell => cell.style.color == pool))
+    == has_pool
 }
 
 test "salt piles up beside palms that are watered sparingly" {

@@ -20,6 +20,14 @@ test "q quits, and the terminal is put back" {
   expect Stdout.out.contains("The Shrinking Oasis") and Stdout.out.contains("Leave the village?")
 }
 
+test "--seed chooses the game" {
+  run_as_written()
+  Env.arguments = ["--seed", "4321"]
+  Stdin.after(1s, "\rr")
+  Stdin.after(2s, "q")
+  expect main() == 0 and Stdout.out.contains("Seed 4321")
+}
+
 test "Ctrl-C isn't a success" {
   run_as_written()
   Stdin.after(1s, "\x03")

@@ -106,6 +106,28 @@ test "the sidebar warns of low wells, thirst and salt" {
   expect screen_after("l+++ayyyyyy").contains("! 1 well low or dry")
 }
 
+test "a well that its neighbors have dried up says so, on the map and in the sidebar" {
+  // Two deeper wells go in west of the first, with two more groves, and all six get six turns.
+  var player = Player.new()
+  _ = player.press("hdd" + "jp" + "kkp" + "jhdd" + "lll+++a" + "hh" + "y".repeat(15))
+  screen = player.press("l")
+  expect screen.count("><") == 1 and screen.count("()") == 2
+  expect has_fact(screen, "Water in it", "dry") and has_fact(screen, "Gave last week", "0 turns")
+  expect has_fact(screen_after("dddd"), "Salt in a turn", "3")
+}
+
+test "groves that die are reported at the harvest, on the map and in the record" {
+  var player = Player.new()
+  screen = player.press("xyyl")
+  expect screen.contains("4 groves died.") and screen.contains("Dead palms, bears 12 a year")
+  expect screen.count("†") == 4 + 2
+  expect player.press("r").words().list().join(" ").contains("3 families left. 4 groves died.")
+}
+
+test "the cutaway follows the cursor's row" {
+  expect screen_after("").count("╥") == 1 and screen_after(each("j", "k")).count("╥") == 0
+}
+
 // Each of these starts and ends with the cursor on the first well.
 const cut_share_to_10 = "-------"
 const make_eastern_farm = "llllllllldkplpjpjphphp" + "khhhhhhhh"
