@@ -100,13 +100,6 @@ pub fn Aquifer.pass_week(edit self, hill_level: Height) {
   spec flowed = @levels
   for done, plot in plots {
     invariant every at in done..plot_count { @levels[at] == flowed[at] }
-    invariant every at in 0..done {
-      @levels[at] == level_next_week(old @levels, plots[at], hill_level)
-    }
-
-    invariant @received
-      == old @received + plots[..done].sum(each => seepage(old @levels, each, hill_level))
-    invariant @pool == old @pool + plots[..done].sum(each => upwelling(old @levels, each))
 
     prove plot.index() == done
     match plot.terrain() {

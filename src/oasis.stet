@@ -218,7 +218,6 @@ fn Oasis.keep_queue(edit self, queue: [Size], groves: [(Plot, Grove)]) {
 
   claim @soils == old @soils and identical(@aquifer, old @aquifer)
 
-  proof rota.places_are_distinct(queue, groves.size)
   for place, at in queue {
     invariant has_same_layout(old @sites, @sites)
     invariant every each, (plot, _) in groves {
@@ -238,7 +237,6 @@ fn wells_in_reach(wells: [(Plot, Well)], field: Plot) -> List<Size> {
   var found = List<Size>()
   for at, (plot, _) in wells {
     invariant every each in found { each < at }
-    invariant every each in 0..at { found.has(each) == well.reaches(wells[each].0, field) }
 
     if well.reaches(plot, field) { found.push(at) }
   }

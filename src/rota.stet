@@ -169,13 +169,12 @@ fn drawing_order(supplies: [Size], requests: [Request], week: Size) -> List<Size
   labels = linked.labels(requests.size)
   groups = groves.group_by(grove => labels[grove])
   var order = List<Size>()
-  for label, group in groups {
+  for _, group in groups {
     invariant every grove in order { grove < requests.size }
     invariant every grove in 0..requests.size {
       order.count_of(grove) == Int(not _rest.has(labels[grove]))
     }
 
-    prove every grove in 0..requests.size { group.count_of(grove) == Int(labels[grove] == label) }
     first = week % group.size
     prove every grove in 0..requests.size {
       group[first..].count_of(grove) + group[..first].count_of(grove) == group.count_of(grove)

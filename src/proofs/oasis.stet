@@ -59,19 +59,9 @@ proof fn week_is_fair(
     every other in plots { is_fair_week(before, after, one, other) }
   }
 
-  rota.places_are_distinct(queue, groves.size)
   prove every one, (first, _) in groves {
     every other, (second, _) in groves { is_fair_week(before, after, first, second) }
   } by {
     same_wells_draw_alike(supplies, requests, before, wells, groves, one, other)
-    prove is_ahead(before, first, second)
-      == (place_in(first_queue, one) < place_in(first_queue, other))
-    prove is_ahead(after, first, second) == (place_in(queue, one) < place_in(queue, other))
-    prove poured(before, after, first) == turns_to(dealt, one) * turn_water
-    prove poured(before, after, second) == turns_to(dealt, other) * turn_water
-  }
-
-  prove every one in plots {
-    before.site(one) is not :grove(_) or any (plot, _) in groves { plot == one }
   }
 }

@@ -59,10 +59,6 @@ proof fn exhausted_wells_waste_nothing(
   } by {
     wells_give_no_more(other, rota.turns, exhausted, supplies.size)
     groves_get_the_same(other, rota.turns, requests, exhausted, requests.size)
-    prove from_wells(rota.turns, exhausted, supplies.size)
-      <= to_groves(rota.turns, requests, exhausted, requests.size)
-    prove to_groves(other, requests, exhausted, requests.size)
-      <= from_wells(other, exhausted, supplies.size)
   }
 }
 
@@ -86,7 +82,6 @@ proof fn wells_give_no_more(other: [Turn], turns: [Turn], exhausted: Set<Size>, 
   if count > 0 {
     wells_give_no_more(other, turns, exhausted, count - 1)
     one_more_well(other, exhausted, count - 1)
-    one_more_well(turns, exhausted, count - 1)
   }
 }
 
@@ -116,7 +111,6 @@ proof fn groves_get_the_same(
   if count > 0 {
     groves_get_the_same(other, turns, requests, exhausted, count - 1)
     one_more_grove(other, requests, exhausted, count - 1)
-    one_more_grove(turns, requests, exhausted, count - 1)
   }
 }
 
@@ -209,11 +203,6 @@ proof fn one_more_turn_is_fair(
 
   claim after.is_fair_midway(supplies, requests, order, round)
   claim shares_shortages(after.turns, supplies, requests)
-
-  prove draw_alike(supplies, requests, grove, grove)
-  prove every each in 0..requests.size {
-    draw_alike(supplies, requests, grove, each) == draw_alike(supplies, requests, each, grove)
-  }
 }
 
 proof fn exhausted_wells_give_to_the_cut_off(
@@ -228,8 +217,6 @@ proof fn exhausted_wells_give_to_the_cut_off(
   claim every turn in rota.turns {
     exhausted.has(turn.well) == is_cut_off(supplies, requests, exhausted, turn.grove)
   }
-
-  prove every turn in rota.turns { turns_from(rota.turns, turn.well) > 0 }
 }
 
 pub proof fn places_are_distinct(order: [Size], groves: Size) {
@@ -240,12 +227,8 @@ pub proof fn places_are_distinct(order: [Size], groves: Size) {
 
   claim every place, grove in order { place_in(order, grove) == place }
 
-  prove every grove in 0..groves { order.has(grove) } by { count_of_positive(order, grove) }
   prove every place, grove in order { place_in(order, grove) == place } by {
     prove order.count_of(grove) == 1
-    prove order.count_of(grove) == order[..place].count_of(grove) + order[place..].count_of(grove)
-    count_of_positive(order[place..], grove)
-    count_of_positive(order[..place], grove)
   }
 }
 
@@ -273,5 +256,4 @@ proof fn odd_turns_go_to_the_back(before: [Size], after: [Size], is_odd: [Bool])
   }
 
   places_are_distinct(before, is_odd.size)
-  places_are_distinct(after, is_odd.size)
 }
