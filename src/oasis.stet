@@ -353,6 +353,8 @@ pub fn Oasis.harvest(edit self) -> Harvest {
   harvest
 }
 
+// The rest of this file defines the terms that the claims use.
+
 // Says that these are all the wells that there are, each listed once and in the order of the plots.
 spec fn lists_wells(wells: [(Plot, Well)], sites: [Site]) -> Bool {
   is_in_plot_order(wells)
@@ -420,6 +422,7 @@ spec fn is_pumped_down(before: [Int], after: [Int], sites: [Site]) -> Bool {
   }
 }
 
+// Says that a field has lost up to `thirst` to the sun, and received nothing.
 spec fn has_dried(before: Soil, after: Soil, thirst: Int) -> Bool {
   keeps_salt_unless_drained(before, after)
     and after.water_received == before.water_received
@@ -427,6 +430,7 @@ spec fn has_dried(before: Soil, after: Soil, thirst: Int) -> Bool {
     and after.water_evaporated == before.water_evaporated + min(thirst, before.moisture)
 }
 
+// Says that a well or a grove shows these as its last week's turns, and keeps its settings.
 spec fn has_noted(before: Site, after: Site, turns: Size) -> Bool {
   match before {
     :well(source) => after == :well(Well { ..source, last_turns: turns })
@@ -459,6 +463,7 @@ spec fn describes(
     }
 }
 
+// Says also that each grove got the water and the salt of just the turns that it was dealt.
 spec fn has_followed(
   dealt: [Turn],
   supplies: [Size],

@@ -17,96 +17,6 @@ type Rota {
   has_odd_turn: List<Bool>,
 }
 
-pub spec fn turns_to(turns: [Turn], grove: Int) -> Int { turns.count(turn => turn.grove == grove) }
-pub spec fn turns_from(turns: [Turn], well: Int) -> Int { turns.count(turn => turn.well == well) }
-
-// Says that each turn comes from a well in reach of its grove.
-pub spec fn is_in_reach(turns: [Turn], requests: [Request]) -> Bool {
-  every turn in turns {
-    turn.grove < requests.size and requests[turn.grove].wells.has(turn.well)
-  }
-}
-
-// Says also that no well gives more than it has, and no grove gets more than it asked for.
-pub spec fn is_possible(turns: [Turn], supplies: [Size], requests: [Request]) -> Bool {
-  is_in_reach(turns, requests)
-    and (every well in 0..supplies.size { turns_from(turns, well) <= supplies[well] })
-    and every grove in 0..requests.size { turns_to(turns, grove) <= requests[grove].turns }
-}
-
-// Says that no possible rota gives a grove more than this one does, without giving another less.
-pub spec fn wastes_nothing(turns: [Turn], supplies: [Size], requests: [Request]) -> Bool {
-  every other: List<Turn> {
-    if is_possible(other, supplies, requests) and gives_as_much(other, turns, requests.size) {
-      gives_as_much(turns, other, requests.size)
-    }
-  }
-}
-
-pub spec fn gives_as_much(turns: [Turn], other: [Turn], groves: Int) -> Bool {
-  every grove in 0..groves { turns_to(turns, grove) >= turns_to(other, grove) }
-}
-
-// Says that two groves have the same wells, apart from any that have nothing to give.
-pub spec fn draw_alike(supplies: [Size], requests: [Request], one: Int, other: Int) -> Bool {
-  requests.get(one) is some(first)
-    and requests.get(other) is some(second)
-    and every well in 0..supplies.size {
-      supplies[well] == 0 or first.wells.has(well) == second.wells.has(well)
-    }
-}
-
-// Says that they ask for the same turns too.
-pub spec fn are_peers(supplies: [Size], requests: [Request], one: Int, other: Int) -> Bool {
-  draw_alike(supplies, requests, one, other) and requests[one].turns == requests[other].turns
-}
-
-// Says that a grove that's short is at most one turn behind any other that draws on the same wells.
-pub spec fn shares_shortages(turns: [Turn], supplies: [Size], requests: [Request]) -> Bool {
-  every one in 0..requests.size {
-    every other in 0..requests.size {
-      if draw_alike(supplies, requests, one, other) and turns_to(turns, one) < requests[one].turns {
-        turns_to(turns, other) <= turns_to(turns, one) + 1
-      }
-    }
-  }
-}
-
-// Says that a grove gains a turn on a peer only by giving up its place ahead of it, and gets that
-// place back only when the peer has caught up. So over any run of weeks they're within one turn.
-pub spec fn rotates_odd_turns(
-  turns: [Turn],
-  supplies: [Size],
-  requests: [Request],
-  before: [Size],
-  after: [Size],
-) -> Bool {
-  every one in 0..requests.size {
-    every other in 0..requests.size {
-      if are_peers(supplies, requests, one, other) {
-        turns_to(turns, one) - turns_to(turns, other)
-          == Int(place_in(before, one) < place_in(before, other))
-            - Int(place_in(after, one) < place_in(after, other))
-      }
-    }
-  }
-}
-
-pub spec fn place_in(queue: [Size], grove: Int) -> Int {
-  queue.find_where(each => each == grove) else queue.size
-}
-
-pub spec fn names_real_wells(requests: [Request], wells: Int) -> Bool {
-  every request in requests {
-    every well in request.wells { well < wells }
-  }
-}
-
-pub spec fn lists_each_once(order: [Size], groves: Int) -> Bool {
-  (every grove in order { grove < groves })
-    and every grove in 0..groves { order.count_of(grove) == 1 }
-}
-
 // `supplies` has the number of turns that each well can give. `queue` lists every grove, and is to
 // be kept from week to week. Those at its front get any odd turns, and then go to the back.
 pub fn deal(
@@ -201,70 +111,24 @@ fn deal_in_order(supplies: [Size], requests: [Request], order: [Size]) -> Rota {
   // A well that couldn't be relieved once can't be relieved later in the week either.
   var exhausted = Set<Size>()
   for round in 0..(requests.map(request => request.turns).max() else 0) {
-    invariant rota.is_sound(supplies, requests) and rota.is_closed(requests, exhausted)
-    invariant every grove in 0..requests.size {
-      turns_to(rota.turns, grove) == min(round, requests[grove].turns)
-        or has_all(exhausted, requests[grove].wells)
-    }
-
-    invariant every grove in 0..requests.size {
-      turns_to(rota.turns, grove) <= min(round, requests[grove].turns)
-    }
-
-    invariant rota.has_odd_turn.size == requests.size and rota.is_fair(supplies, requests, order)
-    invariant shares_shortages(rota.turns, supplies, requests)
-    invariant every grove in 0..requests.size {
-      not rota.has_odd_turn[grove] or is_cut_off(supplies, requests, exhausted, grove)
-    }
+    invariant rota.has_reached(round, 0, supplies, requests, order, exhausted)
+    invariant rota.is_fair(supplies, requests, order)
 
     dealt_before = rota.turns.size
     for place, grove in order {
-      invariant rota.is_sound(supplies, requests) and rota.is_closed(requests, exhausted)
-      invariant every each in 0..requests.size {
-        turns_to(rota.turns, each)
-            == min(round + Int(place_in(order, each) < place), requests[each].turns)
-          or has_all(exhausted, requests[each].wells)
-      }
-
-      invariant every each in 0..requests.size {
-        turns_to(rota.turns, each)
-          <= min(round + Int(place_in(order, each) < place), requests[each].turns)
-      }
-
-      invariant rota.has_odd_turn.size == requests.size and dealt_before <= rota.turns.size
-      invariant every each in 0..requests.size {
-        not rota.has_odd_turn[each] or is_cut_off(supplies, requests, exhausted, each)
-      }
-
-      invariant every each in 0..requests.size {
+      invariant rota.has_reached(round, place, supplies, requests, order, exhausted)
+      invariant rota.is_fair_midway(supplies, requests, order, round)
+      invariant dealt_before <= rota.turns.size and every each in 0..requests.size {
         turns_to(rota.turns[dealt_before..], each) == Int(turns_to(rota.turns, each) > round)
       }
 
-      invariant rota.is_fair_midway(supplies, requests, order, round)
-        and shares_shortages(rota.turns, supplies, requests)
-
       if round >= requests[grove].turns { continue }
 
+      proof peers_are_level(rota, supplies, requests, order, exhausted, round, place)
       var tried = copy exhausted
       match rota.reserve(requests, grove, edit tried) {
         some(well) => {
           prove supplies[well] > 0 and not is_cut_off(supplies, requests, exhausted, grove)
-          prove every each in 0..requests.size {
-            if draw_alike(supplies, requests, grove, each) {
-              not is_cut_off(supplies, requests, exhausted, each)
-            }
-          }
-
-          prove every each in 0..requests.size {
-            if draw_alike(supplies, requests, grove, each) {
-              not rota.is_odd(each)
-                and turns_to(rota.turns, each)
-                  == min(round + Int(place_in(order, each) < place), requests[each].turns)
-            }
-          }
-
-          prove rota.is_fair_midway(supplies, requests, order, round)
-            and shares_shortages(rota.turns, supplies, requests)
           spec reserved = rota
           rota.turns.push(Turn { grove, well })
           proof one_more_turn_is_fair(reserved, rota, supplies, requests, order, round, grove)
@@ -364,4 +228,96 @@ fn Rota.reserve(edit self, requests: [Request], grove: Size, edit tried: Set<Siz
   }
 
   none
+}
+
+// The rest of this file defines the terms that the claims use.
+
+pub spec fn turns_to(turns: [Turn], grove: Int) -> Int { turns.count(turn => turn.grove == grove) }
+pub spec fn turns_from(turns: [Turn], well: Int) -> Int { turns.count(turn => turn.well == well) }
+
+// Says that each turn comes from a well in reach of its grove.
+pub spec fn is_in_reach(turns: [Turn], requests: [Request]) -> Bool {
+  every turn in turns {
+    turn.grove < requests.size and requests[turn.grove].wells.has(turn.well)
+  }
+}
+
+// Says also that no well gives more than it has, and no grove gets more than it asked for.
+pub spec fn is_possible(turns: [Turn], supplies: [Size], requests: [Request]) -> Bool {
+  is_in_reach(turns, requests)
+    and (every well in 0..supplies.size { turns_from(turns, well) <= supplies[well] })
+    and every grove in 0..requests.size { turns_to(turns, grove) <= requests[grove].turns }
+}
+
+// Says that no possible rota gives a grove more than this one does, without giving another less.
+pub spec fn wastes_nothing(turns: [Turn], supplies: [Size], requests: [Request]) -> Bool {
+  every other: List<Turn> {
+    if is_possible(other, supplies, requests) and gives_as_much(other, turns, requests.size) {
+      gives_as_much(turns, other, requests.size)
+    }
+  }
+}
+
+pub spec fn gives_as_much(turns: [Turn], other: [Turn], groves: Int) -> Bool {
+  every grove in 0..groves { turns_to(turns, grove) >= turns_to(other, grove) }
+}
+
+// Says that two groves have the same wells, apart from any that have nothing to give.
+pub spec fn draw_alike(supplies: [Size], requests: [Request], one: Int, other: Int) -> Bool {
+  requests.get(one) is some(first)
+    and requests.get(other) is some(second)
+    and every well in 0..supplies.size {
+      supplies[well] == 0 or first.wells.has(well) == second.wells.has(well)
+    }
+}
+
+// Says that they ask for the same turns too.
+pub spec fn are_peers(supplies: [Size], requests: [Request], one: Int, other: Int) -> Bool {
+  draw_alike(supplies, requests, one, other) and requests[one].turns == requests[other].turns
+}
+
+// Says that a grove that's short is at most one turn behind any other that draws on the same wells.
+pub spec fn shares_shortages(turns: [Turn], supplies: [Size], requests: [Request]) -> Bool {
+  every one in 0..requests.size {
+    every other in 0..requests.size {
+      if draw_alike(supplies, requests, one, other) and turns_to(turns, one) < requests[one].turns {
+        turns_to(turns, other) <= turns_to(turns, one) + 1
+      }
+    }
+  }
+}
+
+// Says that a grove gains a turn on a peer only by giving up its place ahead of it, and gets that
+// place back only when the peer has caught up. So over any run of weeks they're within one turn.
+pub spec fn rotates_odd_turns(
+  turns: [Turn],
+  supplies: [Size],
+  requests: [Request],
+  before: [Size],
+  after: [Size],
+) -> Bool {
+  every one in 0..requests.size {
+    every other in 0..requests.size {
+      if are_peers(supplies, requests, one, other) {
+        turns_to(turns, one) - turns_to(turns, other)
+          == Int(place_in(before, one) < place_in(before, other))
+            - Int(place_in(after, one) < place_in(after, other))
+      }
+    }
+  }
+}
+
+pub spec fn place_in(queue: [Size], grove: Int) -> Int {
+  queue.find_where(each => each == grove) else queue.size
+}
+
+pub spec fn names_real_wells(requests: [Request], wells: Int) -> Bool {
+  every request in requests {
+    every well in request.wells { well < wells }
+  }
+}
+
+pub spec fn lists_each_once(order: [Size], groves: Int) -> Bool {
+  (every grove in order { grove < groves })
+    and every grove in 0..groves { order.count_of(grove) == 1 }
 }

@@ -3,6 +3,7 @@
 // already going to those groves, and one of them can only gain at the cost of another.
 part of rota
 
+// Says that every turn is in reach, and that each well has given or can spare just its supply.
 spec fn Rota.is_sound(self, supplies: [Size], requests: [Request]) -> Bool {
   is_in_reach(@turns, requests)
     and @spare.size == supplies.size
@@ -30,6 +31,8 @@ spec fn draws_only_on(wells: Set<Size>, requests: [Request], grove: Int) -> Bool
   requests.get(grove) is some(request) and has_all(wells, request.wells)
 }
 
+// Says that the exhausted wells have nothing to spare, and no turn of theirs can be moved
+// elsewhere.
 spec fn Rota.is_closed(self, requests: [Request], exhausted: Set<Size>) -> Bool {
   @has_none_to_spare(exhausted) and every turn in @turns {
     if exhausted.has(turn.well) { draws_only_on(exhausted, requests, turn.grove) }
@@ -120,6 +123,33 @@ proof fn one_more_grove(turns: [Turn], requests: [Request], exhausted: Set<Size>
       + if draws_only_on(exhausted, requests, grove) { turns_to(turns, grove) } else { 0 }
 }
 
+// The rest of this file shows why the rota is fair. Groves that draw on the same wells are cut off
+// at the same moment, and until then they're dealt to in step.
+
+// What's known when dealing comes to this place in the order, in this round.
+spec fn Rota.has_reached(
+  self,
+  round: Int,
+  place: Int,
+  supplies: [Size],
+  requests: [Request],
+  order: [Size],
+  exhausted: Set<Size>,
+) -> Bool {
+  @is_sound(supplies, requests)
+    and @is_closed(requests, exhausted)
+    and shares_shortages(@turns, supplies, requests)
+    and @has_odd_turn.size == requests.size
+    and (every grove in 0..requests.size {
+      due = min(round + Int(place_in(order, grove) < place), requests[grove].turns)
+      turns_to(@turns, grove) == due
+        or (turns_to(@turns, grove) < due and has_all(exhausted, requests[grove].wells))
+    })
+    and every grove in 0..requests.size {
+      not @has_odd_turn[grove] or is_cut_off(supplies, requests, exhausted, grove)
+    }
+}
+
 // Says that each of a grove's wells is exhausted, or had nothing to give in the first place.
 spec fn is_cut_off(
   supplies: [Size],
@@ -171,6 +201,33 @@ spec fn Rota.is_fair_midway(
             and not @is_odd(one)
             and not @is_odd(other))
       }
+    }
+  }
+}
+
+proof fn peers_are_level(
+  rota: Rota,
+  supplies: [Size],
+  requests: [Request],
+  order: [Size],
+  exhausted: Set<Size>,
+  round: Size,
+  place: Size,
+) {
+  require place < order.size, rota.has_reached(round, place, supplies, requests, order, exhausted)
+  claim every each in 0..requests.size {
+    if draw_alike(supplies, requests, order[place], each)
+        and not is_cut_off(supplies, requests, exhausted, order[place]) {
+      not rota.is_odd(each)
+        and turns_to(rota.turns, each)
+          == min(round + Int(place_in(order, each) < place), requests[each].turns)
+    }
+  }
+
+  prove every each in 0..requests.size {
+    if draw_alike(supplies, requests, order[place], each) {
+      is_cut_off(supplies, requests, exhausted, each)
+        == is_cut_off(supplies, requests, exhausted, order[place])
     }
   }
 }
