@@ -45,8 +45,8 @@ None.
   in a row, and their salt stays in the plot.
 - Palms bear 40% of a crop at three years old, 70% at four, and then all of it, which is 12 baskets on
   silt and 10 on gravel.
-- Caravans pay 20 baskets a year for the pool at its first size, and less as it shrinks. A family eats
-  6, and a tenth of the store goes bad each year.
+- Caravans pay 20 baskets a year for the pool at its first size, and in proportion as it shrinks or
+  grows. A family eats 6, and a tenth of the store goes bad each year.
 - Up to two families come in a year, if its income would have fed them too and the store holds half a
   year's food. If food runs out, the village keeps up to 16 baskets for its works, and half of the
   hungry families leave.

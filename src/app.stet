@@ -56,12 +56,7 @@ pub fn App.move_cursor(edit self, east: Int, south: Int) {
 pub fn App.next_lens(edit self) { @lens = Lens.all[(Int(@lens) + 1) % Lens.all.size] }
 
 pub fn App.order(edit self, order: Order) {
-  // A refused order costs nothing, and any other can be taken back.
-  claim if @notice is :refusal(_) {
-    @game == old @game and @before_orders == old @before_orders
-  } else {
-    @before_orders == old @before_orders + [(old @game, old @cursor)]
-  }
+  claim is_refused_or_undoable(old self, self)
 
   before = copy @game
   cost = @game.order(@cursor, order) catch refusal {
@@ -87,6 +82,8 @@ fn outcome(order: Order, plot: Plot, site: Site, cost: Size) -> Text {
 
 // Gives every grove the turns of the one under the cursor.
 pub fn App.copy_turns(edit self) {
+  claim is_refused_or_undoable(old self, self)
+
   :grove(palms) = @game.oasis.site(@cursor) else {
     @notice = :refusal("Move to a grove, to give its turns to all the others.")
     return
@@ -131,4 +128,13 @@ pub fn App.pass_season(edit self) {
 pub fn App.pass_to_harvest(edit self) {
   @pass_season()
   while @game.season() != :winter and not @game.is_over() { @pass_season() }
+}
+
+// Says that an order was either refused, and cost nothing, or else can be taken back.
+spec fn is_refused_or_undoable(before: App, after: App) -> Bool {
+  if after.notice is :refusal(_) {
+    after.game == before.game and after.before_orders == before.before_orders
+  } else {
+    after.before_orders == before.before_orders + [(before.game, before.cursor)]
+  }
 }

@@ -76,5 +76,5 @@ test "the store covers a bad year, and after that families leave" {
 }
 
 test "caravans pay by the size of the pool" {
-  expect tolls(100) == 20 and tolls(50) == 10 and tolls(0) == 0
+  expect tolls(100) == 20 and tolls(50) == 10 and tolls(0) == 0 and tolls(110) == 22
 }

@@ -90,6 +90,18 @@ pub fn Grove.harvest(edit self, full_crop: Size, salt_damage: Percent) -> Size {
   (full_crop * @maturity() * strength + 5000) / 10_000
 }
 
+// Says that a grove is a week older, and has counted what it wanted and didn't get.
+pub spec fn has_lived_week(before: Grove, after: Grove, thirst: Int, drunk: Int) -> Bool {
+  after.weeks_old == before.weeks_old + 1
+    and after.wanted == before.wanted + thirst
+    and after.missed == before.missed + thirst - drunk
+    and after.failed_years == before.failed_years
+}
+
+pub spec fn differs_only_in_queue(before: Grove, after: Grove) -> Bool {
+  after == Grove { ..before, queue_place: after.queue_place }
+}
+
 // The percentage of a crop that thirst and salt leave.
 pub spec fn vigor(palms: Grove, salt_damage: Percent) -> Int {
   (100 - palms.thirst_damage()) * (100 - salt_damage) / 100

@@ -107,6 +107,25 @@ pub fn Oasis.pass_week(edit self, week: Size, season: Season, weather: Weather) 
     )
   }
 
+  // A field drains only what it can't hold after that.
+  claim every at, field in @soils {
+    field.moisture <= soil.capacity
+      and (field.water_drained == (old @soils)[at].water_drained or field.moisture == soil.capacity)
+  }
+
+  // Palms go short by just the part of that thirst that their field couldn't meet.
+  claim every at, site in old @sites {
+    if site is :grove(before) {
+      @sites[at] is :grove(after)
+        and grove.has_lived_week(
+          before,
+          after,
+          climate.thirst(season, weather),
+          @soils[at].water_evaporated - (old @soils)[at].water_evaporated,
+        )
+    }
+  }
+
   // The rota is dealt for the real wells and groves, and the fields get just what it gives them.
   claim rota.deal.calls.size == 1
   claim every rota.deal(supplies, requests, _, rota_week) returned dealt {
@@ -138,7 +157,13 @@ pub fn Oasis.pass_week(edit self, week: Size, season: Season, weather: Weather) 
 
     invariant every each in 0..at {
       has_dried(watered.soils[each], @soils[each], thirst)
-        and has_noted(watered.sites[each], @sites[each], turns[each])
+        and has_noted(
+          watered.sites[each],
+          @sites[each],
+          turns[each],
+          thirst,
+          min(thirst, watered.soils[each].moisture),
+        )
     }
 
     drunk = @soils[at].evaporate(thirst)
@@ -154,7 +179,7 @@ pub fn Oasis.pass_week(edit self, week: Size, season: Season, weather: Weather) 
 // Carries out a week's rota. Returns how many turns each plot gave or received.
 fn Oasis.water_groves(edit self, week: Size) -> List<Size> {
   claim fields_keep_salt(old @soils, @soils) and has_carried(old self, self, result)
-  claim has_same_layout(old @sites, @sites)
+  claim is_only_requeued(old @sites, @sites)
   claim every at, site in old @sites {
     match site {
       :well(source) => result[at] <= source.supply((old @aquifer.levels)[at])
@@ -211,7 +236,7 @@ fn queue_of(groves: [(Plot, Grove)]) -> List<Size> {
 
 fn Oasis.keep_queue(edit self, queue: [Size], groves: [(Plot, Grove)]) {
   proved require lists_groves(groves, @sites), rota.lists_each_once(queue, groves.size)
-  claim has_same_layout(old @sites, @sites)
+  claim is_only_requeued(old @sites, @sites)
   claim every at, (plot, _) in groves {
     @site(plot) is :grove(palms) and palms.queue_place == place_in(queue, at) + 1
   }
@@ -219,7 +244,7 @@ fn Oasis.keep_queue(edit self, queue: [Size], groves: [(Plot, Grove)]) {
   claim @soils == old @soils and identical(@aquifer, old @aquifer)
 
   for place, at in queue {
-    invariant has_same_layout(old @sites, @sites)
+    invariant is_only_requeued(old @sites, @sites)
     invariant every each, (plot, _) in groves {
       place_in(queue, each) >= place
         or (@site(plot) is :grove(palms) and palms.queue_place == place_in(queue, each) + 1)
@@ -404,11 +429,11 @@ spec fn has_carried(before: Oasis, after: Oasis, turns: [Size]) -> Bool {
   }
 }
 
-// Says that the wells and groves, and what they're set to give or get, haven't changed.
-spec fn has_same_layout(before: [Site], after: [Site]) -> Bool {
+// Says that nothing has changed but the groves' places in the queue.
+spec fn is_only_requeued(before: [Site], after: [Site]) -> Bool {
   before.size == after.size and every at, site in before {
     if site is :grove(was) {
-      after[at] is :grove(now) and now.turns == was.turns
+      after[at] is :grove(now) and grove.differs_only_in_queue(was, now)
     } else {
       after[at] == site
     }
@@ -422,19 +447,21 @@ spec fn is_pumped_down(before: [Int], after: [Int], sites: [Site]) -> Bool {
   }
 }
 
-// Says that a field has lost up to `thirst` to the sun, and received nothing.
+// Says that a field has lost up to `thirst` to the sun, and then drained.
 spec fn has_dried(before: Soil, after: Soil, thirst: Int) -> Bool {
   keeps_salt_unless_drained(before, after)
     and after.water_received == before.water_received
     and after.salt_received == before.salt_received
     and after.water_evaporated == before.water_evaporated + min(thirst, before.moisture)
+    and after.moisture == min(max(before.moisture - thirst, 0), soil.capacity)
 }
 
 // Says that a well or a grove shows these as its last week's turns, and keeps its settings.
-spec fn has_noted(before: Site, after: Site, turns: Size) -> Bool {
+spec fn has_noted(before: Site, after: Site, turns: Size, thirst: Int, drunk: Int) -> Bool {
   match before {
     :well(source) => after == :well(Well { ..source, last_turns: turns })
     :grove(was) => after is :grove(now)
+      and grove.has_lived_week(was, now, thirst, drunk)
       and now.last_turns == turns
       and now.turns == was.turns
       and now.queue_place == was.queue_place

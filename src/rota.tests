@@ -52,6 +52,14 @@ test "a grove with two wells leaves one to the grove that has no other" {
   expect received(turns, 0) == 4 and received(turns, 1) == 5
 }
 
+test "a well with nothing to give doesn't link groves, when they choose their wells" {
+  // The first two groves share the first two wells. The third can reach only the empty one.
+  pair = List.filled(2, Request { turns: 1, wells: [0, 1, 2] })
+  requests = pair + [Request { turns: 1, wells: [2] }]
+  week = Size(each(0..6))
+  expect deal_once([1, 1, 0], requests, week) == deal_once([1, 1, 0], pair, week)
+}
+
 test "a grove with no well gets nothing" {
   expect deal_once([9], [Request { turns: 4, wells: [] }], 0).is_empty()
   expect deal_once([], [], 5).is_empty()

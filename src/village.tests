@@ -55,6 +55,19 @@ test "every grove can be given the same turns" {
   expect village.oasis.groves().map(((_, palms)) => palms.turns) == [5, 5, 5, 5]
 }
 
+test "a change of turns doesn't make palms forget their thirst" {
+  var village = Village.new(1)
+  village.set_all_turns(0)
+  for _ in 0..6 { village.pass_season() }
+  before = village
+
+  village.set_all_turns(2)
+  village.set_all_turns(0)
+  _ = village.order(first_groves[0], :more)
+  _ = village.order(first_groves[0], :less)
+  expect village == before
+}
+
 test "time stops at the end of the term" {
   var village = Village.new(1)
   village.pass_years(39)
