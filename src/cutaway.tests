@@ -55,6 +55,25 @@ test "dead palms are shown, and only those in the cutaway's own row" {
   expect picture(place).count("†") == 1
 }
 
+test "a well's shaft ends at the row of its bottom" {
+  var place = Oasis.new()
+  shaft = Well { bottom: each(13, 16, 19) * meter }
+  place.set_site(village.first_well, :well(shaft))
+  window = window_for(place, land.plots.filter(plot => plot.row == village.first_well.row), 60)
+  row = drawn(place, 60).text().lines().find_where(line => line.contains("╨"))
+    else panic("it has a bottom")
+  expect window.base_of(row) <= shaft.bottom < window.base_of(row) + window.row_height
+}
+
+test "the pool's depth follows its size" {
+  var game = Village.new(1)
+  for _ in 0..4 * 5 { game.pass_season() }
+  slice = land.plots.filter(plot => plot.row == land.spring.row)
+  core = core_at(game.oasis, slice, window_for(game.oasis, slice, 9), 2 * land.spring.column, 2)
+  percent = game.oasis.aquifer.pool_percent()
+  expect 0 < percent < 100 and core.pool_surface == 14 * meter + 30 * percent
+}
+
 test "the pool is drawn until it dries up" {
   pool = Layer.pool.tint().color()
   (place, has_pool) = each((Oasis.new(), true), (helpers.drained_oasis(), false))

@@ -36,5 +36,16 @@ test "a narrow chart shows the latest years" {
 
 test "a year's line has its numbers and its news" {
   expect entry_line(entry(7, 96, 81)).words().list().join(" ") == "7 dry 96 81% 12 1,500 20,000"
+  expect entry_line(entry(7, 96, 104)).contains("104%")
   expect words.events(entry(7, 96, 81)) == "2 families left. 1 grove died."
+}
+
+test "a goal is ticked from exactly its number" {
+  (families, mark) = each((27, "✗"), (28, "✓"))
+  var session = ui.Session.new((40, 2))
+  screen = session.render((edit provider) => with ui.View = edit provider {
+    goal_line("Families", families, 28, "")
+  })
+
+  expect screen.text().starts_with("{mark} Families {families}, goal 28")
 }

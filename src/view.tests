@@ -45,6 +45,7 @@ test "a refusal is explained" {
 test "turns are set for one grove, or for all" {
   expect screen_after("l++-").count("Ψ4") == 1
   expect screen_after("l+a").count("Ψ4") == 4
+  expect screen_after("l==_").count("Ψ4") == 1
 }
 
 test "groves are marked when their well's share is too small" {
@@ -66,6 +67,29 @@ test "the cursor stops at the edges" {
   var player = Player.new()
   _ = player.press("h".repeat(30) + "j".repeat(30))
   expect player.state.cursor == land.Plot { column: 0, row: 9 }
+}
+
+test "each key that moves the cursor goes its own way" {
+  (keys, column, row) = each(
+    (["h", left], 10, 6),
+    (["l", "\x1b[C"], 12, 6),
+    (["k", up], 11, 5),
+    (["j", "\x1b[B"], 11, 7),
+  )
+  for key in keys {
+    var player = Player.new()
+    _ = player.press(key)
+    expect player.state.cursor == land.Plot { column, row }
+  }
+}
+
+test "a larger window has larger plots, and the cutaway stays lined up with the map" {
+  (size, width, height) = each(((80, 24), 2, 1), ((104, 37), 3, 1), ((130, 40), 4, 2))
+  var player = Player.new(size)
+  lines = player.press("").lines().map(line => line.char_list())
+  column = map.gutter + 11 * width + (width - 2) / 2
+  expect lines[2 + 6 * height + height / 2][column..column + 2] == ['(', ')']
+  expect lines.count(line => line.get(column) == '╥') == 1
 }
 
 test "a window that's too small says so, and takes no orders" {
@@ -95,6 +119,28 @@ test "the sidebar describes the plot under the cursor" {
   expect has_fact(screen_after("hh"), "Dig a well", "16 baskets")
   expect has_fact(screen_after("hhhh"), "Wells in reach", "0")
   expect screen_after("lllll").contains("The spring feeds it")
+}
+
+test "the header and the sidebar give the game's own numbers" {
+  // The well's share is cut to 10 turns, and it's deepened to 6 m.
+  var player = Player.new()
+  screen = player.press(cut_share_to_10 + "dyyy")
+  game = player.state.game
+  water = game.oasis.aquifer
+  pool = water.pool_percent()
+  expect pool == 96 and screen.contains("Winter, year 4 of 40 (dry)")
+  expect screen.contains("{game.families} families   {game.store} baskets   pool {pool}%")
+
+  level = water.level(village.first_well)
+  expect has_fact(screen, "Water in it", words.meters(level - (village.first_well.ground() - 6000)))
+  expect has_fact(screen, "Water has fallen", words.meters(water.fall(village.first_well)))
+  expect has_fact(screen, "Share", "10 turns") and has_fact(screen, "Deepen", "8 baskets")
+  expect has_fact(screen, "Eats in a year", "{6 * game.families} baskets")
+  expect has_fact(screen, "Harvest + tolls", "{game.record[2].harvest} + {pool / 5}")
+
+  on_grove = player.press("l+")
+  expect has_fact(on_grove, "Watering", "4 turns") and on_grove.contains("Grove, 15 years old")
+  expect has_fact(screen_after("-".repeat(8) + " l"), "Got last week", "2 turns")
 }
 
 test "the sidebar warns of low wells, thirst and salt" {
@@ -234,6 +280,12 @@ test "r opens the record at its latest year, and goes back" {
   late = screen_after("r" + "y".repeat(30))
   expect late.contains("\n   30 ") and not late.contains("\n    1 usual")
   expect screen_after("rr").contains("Cutaway")
+}
+
+test "both pages chart the pool of each year so far" {
+  // The legend has one dot. A year is one column wide beside the map, and also in the record.
+  expect screen_after(each("", "r")).count("●") == 1
+  expect screen_after(each("yyy", "yyyr")).count("●") == 1 + 3
 }
 
 test "the record shows the goal, and n does nothing until the end" {
