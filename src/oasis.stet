@@ -571,8 +571,13 @@ pub spec fn dies_at_harvest(place: Oasis, plot: Plot) -> Bool {
     and grove.vigor(palms, place.soil(plot).salt_damage()) == 0
 }
 
-spec fn is_harvested(before: Oasis, after: Oasis, plot: Plot) -> Bool {
+// A grove that lives starts the year with no thirst, but remembers a harvest that failed.
+pub spec fn is_harvested(before: Oasis, after: Oasis, plot: Plot) -> Bool {
   :grove(was) = before.site(plot) else return after.site(plot) == before.site(plot)
   if dies_at_harvest(before, plot) { return after.site(plot) == :dead_palms }
-  after.site(plot) is :grove(now) and now.turns == was.turns and now.queue_place == was.queue_place
+  after.site(plot) is :grove(now)
+    and now.turns == was.turns
+    and now.queue_place == was.queue_place
+    and now.thirst_damage() == 0
+    and (now.failed_years > 0) == (grove.vigor(was, before.soil(plot).salt_damage()) == 0)
 }

@@ -134,6 +134,7 @@ pub fn Village.pass_season(edit self) {
 
 fn Village.close_year(edit self) {
   claim @oasis.soils == old @oasis.soils and identical(@oasis.aquifer, old @oasis.aquifer)
+  claim every plot in plots { oasis.is_harvested(old @oasis, @oasis, plot) }
 
   // The record gains an entry, which is true of the year that has just ended.
   claim @record.size == old @record.size + 1 and (old @record).is_prefix_of(@record)
