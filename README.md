@@ -30,27 +30,59 @@ that's short of water, `v` is young palms and `†` dead ones. The ground redden
 it falls, and fields whiten with salt.
 
 ## What's proved
-- A week's flow between plots goes from each higher neighbor to each lower one. It never leaves a
-  level above the highest or below the lowest that there was. The hills only add water to ground
-  whose level is below theirs, and the spring only takes what stands above its lip.
+**Water**
+- Each week, water flows from each plot to its lower neighbors, the hills feed only their own plots
+  where the water is below theirs, and the spring takes only what stands above its lip. That never
+  leaves a level above both the hills' and the highest that there was, or below both the lip and the
+  lowest. Nothing else but pumping changes a level. The hills' level and the fields' thirst are those
+  of that year's weather.
 - No water appears or vanishes, underground, in the pool or in a field, and the fields receive
   exactly what's pumped.
-- Pumping a well yields nothing if the level is below its bottom. Otherwise it yields what's asked
-  for, or all that stands in it.
+- A well yields nothing if the level is below its bottom. In a week it gives whole turns, no more
+  than its share or than stands in it, and only to groves in reach that ask for them.
+
+**Sharing**
+- No grove goes short of a turn that the wells could have given it without taking one from another.
+- A grove that's short is at most one turn behind any other on the same wells.
+- Of two groves with the same wells and wishes, one gains a turn on the other only by falling behind
+  it in the queue, and gets ahead again only by losing one. A harvest leaves the queue alone. It
+  follows that they stay within one turn over any run of weeks, but the claims are about one week or
+  one harvest, and whole runs are tested.
+
+**Salt**
+- Each turn brings the salt of the well that gave it, by that well's depth, and a week brings a field
+  no other salt.
 - Every whole unit of salt that enters a field is still there or has drained away. Evaporation leaves
-  it alone, no order removes it, and in any season a field loses salt only if water drained from it.
-- An order never costs more than the store holds, and one that's refused changes nothing.
-- The yearly reckoning sends nobody away if the income that it's given feeds everyone. Adding up
-  that income is only tested.
+  it alone, no order or undo removes it, and in any season a field loses salt only if water drained
+  from it. A field drains only what it can't hold.
+
+**The village**
+- An order never costs more than the store holds, and one that's refused changes nothing. Open ground
+  can always be dug or planted if the store can pay, at 4 baskets a meter or 8 a grove, and the hills
+  and the pool never can. Undo restores the game as it was before the last order.
+- A season is twelve weeks, numbered from the start of the game, and the year is reckoned once, after
+  autumn. Time stops after forty years, or when the last family leaves.
+- A harvest is 12 baskets a grove on silt and 10 on gravel, less what youth, thirst and salt cost.
+  Palms die just when thirst and salt leave nothing for a second harvest in a row.
+- The year's income is that harvest and the tolls. Families leave just when it and the store can't
+  feed them all, and none comes unless the income would have fed it too.
+- Each year's entry in the record has its true harvest, dead groves, families, salt and pumping.
+
+**Where the proofs stop.** The claims use some of the game's own definitions, so a slip in one would
+change both. These are only tested: which plots are hills, silt or pool, how far a well reaches, each
+year's weather and its numbers, how much a field holds, what youth, thirst and salt cost a crop, the
+pool's percentage and the tolls. That a season keeps what its twelve weeks did, and does nothing more
+to the oasis, is tested too. The proofs cover calls that return, and don't rule out a panic.
 
 ## What's only tested
 - The hollow spreads, and the spring responds years later.
-- Which well gives each turn: only one in reach, within its share, and with shortages shared. The
-  rota is compared with the best possible one on generated cases.
-- Odd turns go round. Groves with the same wells and wishes stay within one turn of each other over
-  any run of weeks, and groves that share no well with them have no bearing on whose turn it is.
-  Generated farms are followed week by week, as their wells fall and run dry.
-- Harvests, prices, the record, undo, the screens and the keys.
+- Which of its wells gives a grove its turn, and that linked groves choose first in rotation.
+- Sharing between groves whose wells or wishes differ: that first turns come before second ones, and
+  that the odd turns go round. The rota is compared with brute force on generated cases. Groves that
+  share no well with a farm change nothing in its fields.
+- How much salt drainage carries off, how many families come or leave, and the verdict.
+- What deepening, clearing and changing turns do to a plot, and which other orders are refused.
+- The screens and the keys, including the map's colors and dry wells.
 - The balance. Simple keepers play whole games, in which a modest village meets the goal, a greedy one
   dries the pool and a stingy one is ruined by salt. It isn't known that every seed can be won.
 
