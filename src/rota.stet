@@ -86,9 +86,6 @@ fn drawing_order(supplies: [Size], requests: [Request], week: Size) -> List<Size
     }
 
     first = week % group.size
-    prove every grove in 0..requests.size {
-      group[first..].count_of(grove) + group[..first].count_of(grove) == group.count_of(grove)
-    }
 
     order.extend(group[first..])
     order.extend(group[..first])

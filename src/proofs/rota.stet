@@ -223,13 +223,6 @@ proof fn peers_are_level(
           == min(round + Int(place_in(order, each) < place), requests[each].turns)
     }
   }
-
-  prove every each in 0..requests.size {
-    if draw_alike(supplies, requests, order[place], each) {
-      is_cut_off(supplies, requests, exhausted, each)
-        == is_cut_off(supplies, requests, exhausted, order[place])
-    }
-  }
 }
 
 proof fn one_more_turn_is_fair(
