@@ -168,6 +168,9 @@ pub fn Oasis.pass_week(edit self, week: Size, season: Season, weather: Weather) 
 
     drunk = @soils[at].evaporate(thirst)
     @soils[at].drain()
+
+    // Without this step, the proof of the invariant needs a long search.
+    prove has_dried(watered.soils[at], @soils[at], thirst)
     if edit @sites[at] is :grove(palms) { palms.live_week(turns[at], thirst, drunk) }
     if edit @sites[at] is :well(source) { source.last_turns = turns[at] }
   }

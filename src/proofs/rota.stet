@@ -60,9 +60,37 @@ proof fn exhausted_wells_waste_nothing(
       gives_as_much(rota.turns, other, requests.size)
     }
   } by {
-    wells_give_no_more(other, rota.turns, exhausted, supplies.size)
-    groves_get_the_same(other, rota.turns, requests, exhausted, requests.size)
+    no_grove_can_gain(rota, other, supplies, requests, exhausted)
   }
+}
+
+proof fn no_grove_can_gain(
+  rota: Rota,
+  other: [Turn],
+  supplies: [Size],
+  requests: [Request],
+  exhausted: Set<Size>,
+) {
+  require names_real_wells(requests, supplies.size),
+    rota.is_sound(supplies, requests),
+    rota.is_closed(requests, exhausted)
+  require is_possible(other, supplies, requests), gives_as_much(other, rota.turns, requests.size)
+  claim every grove in 0..requests.size {
+    if draws_only_on(exhausted, requests, grove) {
+      turns_to(other, grove) == turns_to(rota.turns, grove)
+    }
+  }
+
+  wells_give_no_more(other, rota.turns, exhausted, supplies.size)
+  groves_get_the_same(other, rota.turns, requests, exhausted, requests.size)
+
+  // All that the exhausted wells give here goes to groves that have no other well.
+  prove from_wells(rota.turns, exhausted, supplies.size)
+    <= to_groves(rota.turns, requests, exhausted, requests.size)
+
+  // In any other rota, those groves still have to get all of their turns from those wells.
+  prove to_groves(other, requests, exhausted, requests.size)
+    <= from_wells(other, exhausted, supplies.size)
 }
 
 // The turns from those of the first `count` wells that are exhausted.
