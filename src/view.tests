@@ -266,6 +266,14 @@ test "groves stay within a turn of each other, every week, as their well runs lo
   expect place.site(village.first_well) is :well(shaft) and shaft.last_turns < 24
 }
 
+test "groves between a fresh well and a brackish one fare alike, whoever else draws on those" {
+  // A well 16 m deep reaches the first four too. Then each well gets one grove of its own.
+  var player = Player.new()
+  _ = player.press("lllddddddd" + "kkkp" + "jjjhhhhp" + "+a" + "y".repeat(10))
+  losses = first_four.map(plot => player.state.game.oasis.soil(plot).salt_damage()).sorted()
+  expect losses[3] > 0 and losses[3] - losses[0] <= 1
+}
+
 test "two farms that aren't short get all of their turns" {
   var player = Player.new()
   expect player.press(make_eastern_farm + "y").contains("Year 1 gave 48 baskets.")
