@@ -229,6 +229,46 @@ test "over any run of weeks, groves with the same wells and wishes are within a 
   }
 }
 
+// The bottom of a well that's anything from fresh to as brackish as can be.
+type Bottom = Int where 0 <= it <= 13
+
+// The most by which two turns differ in salt.
+const widest_gap = 7 - 2
+
+test "on the same wells, a field that's saltier than another isn't given saltier water" (
+  farm: Farm,
+  bottoms: [Bottom; 3],
+) {
+  var oasis = farm.build()
+  for at, plot in farm_wells {
+    oasis.set_site(plot, :well(Well { bottom: bottoms[at] * meter, share: farm.wells[at].0 }))
+  }
+
+  giving = oasis.wells().filter(((_, shaft)) => shaft.share > 0)
+  fields = oasis.groves().map(((plot, _)) => plot)
+  alike = fields.group_by(plot => giving.map(((from, _)) => well.reaches(from, plot)))
+  for week in 0..48 {
+    before = oasis
+    oasis.pass_week(week, Season.all[week / 12], :usual)
+    for _, group in alike {
+      doses = group.map(plot => dose(before.soil(plot), oasis.soil(plot)))
+      for one in doses {
+        for other in doses.filter(other => one.peak_salt > other.peak_salt + widest_gap) {
+          expect one.salt * other.water <= other.salt * one.water
+        }
+      }
+    }
+  }
+}
+
+// What a week brought to a field, and the salt that it then held before it drained.
+data Dose { water: Int, salt: Int, peak_salt: Int }
+
+fn dose(before: Soil, after: Soil) -> Dose {
+  salt = after.salt_received - before.salt_received
+  Dose { water: after.water_received - before.water_received, salt, peak_salt: before.salt + salt }
+}
+
 type East = Int where 11 <= it <= 14
 
 test "groves that share no well with a farm change nothing in its fields" (
