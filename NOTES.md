@@ -34,8 +34,9 @@ None.
   the same wells and want one, none gets a second before each has had one. The queue lasts through
   seasons, years and changes of supply, shares or turns. A newly planted grove joins at the front.
 - Groves that share wells, directly or through other groves, choose their wells first in rotation,
-  week by week, so that the saltier water goes round. Other groves have no bearing on that, or on
-  whose odd turn it is.
+  week by week. Other groves have no bearing on that, or on whose odd turn it is.
+- Two groves then trade turns, if each is in reach of the other's well, wherever that brings their
+  fields' salt closer together. So the fresher water goes to the saltier field.
 - A turn brings 2 units of salt, and 1 more for each 3 m, or part of that, by which the well's bottom is
   below the brackish level, 13 m above the bedrock.
 - A field drains only what it can't hold. Over a usual year, that takes more than three turns a week.

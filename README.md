@@ -48,6 +48,8 @@ it falls, and fields whiten with salt.
   it in the queue, and gets ahead again only by losing one. A harvest leaves the queue alone. It
   follows that they stay within one turn over any run of weeks, but the claims are about one week or
   one harvest, and whole runs are tested.
+- Where two groves could have had each other's turns, the one that gets the saltier turn isn't left
+  with the saltier field by that week's watering, beyond the difference between those two turns.
 
 **Salt**
 - Each turn brings the salt of the well that gave it, by that well's depth, and a week brings a field
@@ -76,7 +78,7 @@ to the oasis, is tested too. The proofs cover calls that return, and don't rule 
 
 ## What's only tested
 - The hollow spreads, and the spring responds years later.
-- Which of its wells gives a grove its turn, and that linked groves choose first in rotation.
+- That wells share the pumping, and that linked groves choose their wells first in rotation.
 - Sharing between groves whose wells or wishes differ: that first turns come before second ones, and
   that the odd turns go round. The rota is compared with brute force on generated cases. Groves that
   share no well with a farm change nothing in its fields.

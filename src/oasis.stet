@@ -128,8 +128,9 @@ pub fn Oasis.pass_week(edit self, week: Size, season: Season, weather: Weather) 
 
   // The rota is dealt for the real wells and groves, and the fields get just what it gives them.
   claim rota.deal.calls.size == 1
-  claim every rota.deal(supplies, requests, _, rota_week) returned dealt {
+  claim every rota.deal(supplies, salinities, requests, _, rota_week) returned dealt {
     rota_week == week
+      and describes_salt(salinities, requests, old self, (old self).wells(), (old self).groves())
       and has_followed(
         dealt,
         supplies,
@@ -192,8 +193,9 @@ fn Oasis.water_groves(edit self, week: Size) -> List<Size> {
   }
 
   claim rota.deal.calls.size == 1
-  claim every rota.deal(supplies, requests, _, rota_week) returned dealt {
+  claim every rota.deal(supplies, salinities, requests, _, rota_week) returned dealt {
     rota_week == week
+      and describes_salt(salinities, requests, old self, (old self).wells(), (old self).groves())
       and has_followed(
         dealt,
         supplies,
@@ -212,15 +214,17 @@ fn Oasis.water_groves(edit self, week: Size) -> List<Size> {
   wells = @wells()
   groves = @groves()
   supplies = wells.map(((plot, source)) => source.supply(@aquifer.level(plot)))
+  salinities = wells.map(((_, source)) => source.salinity())
   requests = groves.map(((plot, palms)) => Request {
     turns: palms.turns,
     wells: wells_in_reach(wells, plot),
+    salt: @soil(plot).salt,
   })
 
   prove describes(supplies, requests, self, wells, groves)
   var queue = queue_of(groves)
   spec first_queue = queue
-  dealt = rota.deal(supplies, requests, edit queue, week)
+  dealt = rota.deal(supplies, salinities, requests, edit queue, week)
   turns = @carry_turns(dealt, wells, groves)
   @keep_queue(queue, groves)
   proof week_is_fair(old self, self, dealt, supplies, requests, wells, groves, first_queue, queue)
@@ -508,6 +512,20 @@ spec fn has_followed(
       and after.soil(plot).salt_received
         == before.soil(plot).salt_received + salt_brought(dealt, wells, at)
   }
+}
+
+// Says that the rota was told how salty each well and each field is.
+spec fn describes_salt(
+  salinities: [Size],
+  requests: [Request],
+  place: Oasis,
+  wells: [(Plot, Well)],
+  groves: [(Plot, Grove)],
+) -> Bool {
+  salinities.size == wells.size
+    and requests.size == groves.size
+    and (every at, (_, source) in wells { salinities[at] == salt_in_turn(source.bottom) })
+    and every at, (field, _) in groves { requests[at].salt == place.soil(field).salt }
 }
 
 spec fn poured(before: Oasis, after: Oasis, plot: Plot) -> Int {

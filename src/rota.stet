@@ -4,8 +4,8 @@ import graph
 
 part proofs/rota
 
-// A grove's wish for turns, and the wells that are near enough to give them.
-pub data Request { turns: Size, wells: List<Size> }
+// A grove's wish for turns, the wells that are near enough to give them, and the salt in its field.
+pub data Request { turns: Size, wells: List<Size>, salt: Size = 0 }
 
 pub data Turn { grove: Size, well: Size }
 
@@ -17,17 +17,20 @@ type Rota {
   has_odd_turn: List<Bool>,
 }
 
-// `supplies` has the number of turns that each well can give. `queue` lists every grove, and is to
-// be kept from week to week. Those at its front get any odd turns, and then go to the back.
+// `supplies` has the number of turns that each well can give, and `salinities` the salt in one of
+// them. `queue` lists every grove, and is to be kept from week to week. Those at its front get any
+// odd turns, and then go to the back.
 pub fn deal(
   supplies: [Size],
+  salinities: [Size],
   requests: [Request],
   edit queue: List<Size>,
   week: Size,
 ) -> List<Turn> {
   proved require lists_each_once(queue, requests.size), names_real_wells(requests, supplies.size)
+  proved require salinities.size == supplies.size
   claim is_possible(result, supplies, requests) and wastes_nothing(result, supplies, requests)
-  claim shares_shortages(result, supplies, requests)
+  claim shares_shortages(result, supplies, requests) and shares_salt(result, salinities, requests)
   claim lists_each_once(queue, requests.size)
 
   claim rotates_odd_turns(result, supplies, requests, old queue, queue)
@@ -51,14 +54,76 @@ pub fn deal(
     granted[turn.grove].turns += 1
   }
 
-  turns = deal_in_order(supplies, granted, drawing_order(supplies, requests, week)).turns
+  var turns = deal_in_order(supplies, granted, drawing_order(supplies, requests, week)).turns
   prove is_possible(by_queue.turns, supplies, granted)
   prove gives_as_much(by_queue.turns, turns, requests.size)
   prove every grove in 0..requests.size {
     turns_to(turns, grove) == turns_to(by_queue.turns, grove)
   }
 
+  even_out_salt(edit turns, salinities, requests)
   turns
+}
+
+// Groves trade turns wherever that brings their fields' salt closer together. Each trade lowers the
+// sum of the squares of that salt, so the trading ends.
+fn even_out_salt(edit turns: List<Turn>, salinities: [Size], requests: [Request]) {
+  proved require is_in_reach(turns, requests), names_real_wells(requests, salinities.size)
+  claim is_in_reach(turns, requests) and has_same_totals(turns, old turns)
+  claim shares_salt(turns, salinities, requests)
+
+  var salts = requests.map(request => Int(request.salt))
+  for done, turn in turns {
+    invariant lists_salts(salts, turns[..done], salinities, requests)
+
+    salts[turn.grove] += salinities[turn.well]
+  }
+
+  positions = List.filled_by(turns.size, at => at)
+  by_well = List.filled_by(salinities.size, well => positions.filter(at => turns[at].well == well))
+  loop {
+    invariant is_in_reach(turns, requests) and has_same_totals(turns, old turns)
+    invariant lists_salts(salts, turns, salinities, requests) and lists_by_well(by_well, turns)
+
+    var has_traded = false
+    for one in 0..turns.size {
+      invariant is_in_reach(turns, requests) and has_same_totals(turns, old turns)
+      invariant lists_salts(salts, turns, salinities, requests) and lists_by_well(by_well, turns)
+      invariant has_traded or every at in 0..one {
+        every other in turns {
+          not is_fair_trade(turns[at], other, salts, salinities, requests)
+        }
+      }
+
+      salty = turns[one]
+      offers = requests[salty.grove].wells
+        .filter(well => salinities[well] < salinities[salty.well])
+        .flat_map(well => by_well[well])
+      other = offers.first_where(at => is_fair_trade(salty, turns[at], salts, salinities, requests))
+        else continue
+      fresh = turns[other]
+      moved = salinities[salty.well] - salinities[fresh.well]
+      turns[one].grove = fresh.grove
+      turns[other].grove = salty.grove
+      salts[salty.grove] -= moved
+      salts[fresh.grove] += moved
+      has_traded = true
+    }
+
+    if not has_traded { return }
+  }
+}
+
+fn is_fair_trade(
+  salty: Turn,
+  fresh: Turn,
+  salts: [Int],
+  salinities: [Size],
+  requests: [Request],
+) -> Bool {
+  0 < salinities[salty.well] - salinities[fresh.well] < salts[salty.grove] - salts[fresh.grove]
+    and requests[fresh.grove].wells.has(salty.well)
+    and requests[salty.grove].wells.has(fresh.well)
 }
 
 // Returns the order in which groves choose their wells this week. Those that share wells, directly
@@ -282,6 +347,51 @@ pub spec fn shares_shortages(turns: [Turn], supplies: [Size], requests: [Request
       }
     }
   }
+}
+
+// Says that each grove gets as many turns as in another rota, and each well gives as many.
+spec fn has_same_totals(turns: [Turn], other: [Turn]) -> Bool {
+  turns.size == other.size
+    and (every grove: Int { turns_to(turns, grove) == turns_to(other, grove) })
+    and every well: Int { turns_from(turns, well) == turns_from(other, well) }
+}
+
+// The salt in a grove's field once it has had its turns.
+spec fn salt_after(turns: [Turn], salinities: [Size], requests: [Request], grove: Int) -> Int {
+  (requests.get(grove)?.salt else 0)
+    + turns.sum(turn => if turn.grove == grove { salt_in(turn, salinities) } else { 0 })
+}
+
+spec fn salt_in(turn: Turn, salinities: [Size]) -> Int { salinities.get(turn.well) else 0 }
+
+spec fn lists_salts(salts: [Int], turns: [Turn], salinities: [Size], requests: [Request]) -> Bool {
+  salts.size == requests.size
+    and every grove, salt in salts { salt == salt_after(turns, salinities, requests, grove) }
+}
+
+// Says that these are the positions of each well's turns.
+spec fn lists_by_well(by_well: [List<Int>], turns: [Turn]) -> Bool {
+  every at, turn in turns { by_well.get(turn.well) is some(found) and found.has(at) }
+}
+
+// Says that where two groves could have had each other's turns, the one that got the saltier turn
+// ends up with no more salt than the other, apart from the difference between those two turns.
+pub spec fn shares_salt(turns: [Turn], salinities: [Size], requests: [Request]) -> Bool {
+  every one in turns {
+    every other in turns {
+      extra = salt_in(one, salinities) - salt_in(other, salinities)
+      if extra > 0
+          and can_draw(requests, one.grove, other.well)
+          and can_draw(requests, other.grove, one.well) {
+        salt_after(turns, salinities, requests, one.grove)
+          <= salt_after(turns, salinities, requests, other.grove) + extra
+      }
+    }
+  }
+}
+
+spec fn can_draw(requests: [Request], grove: Int, well: Size) -> Bool {
+  requests.get(grove) is some(request) and request.wells.has(well)
 }
 
 // Says that a grove gains a turn on a peer only by giving up its place ahead of it, and gets that

@@ -5,16 +5,18 @@ fn new_queue(requests: [Request]) -> List<Size> {
   List.filled_by(requests.size, grove => Size(grove))
 }
 
+fn all_fresh(supplies: [Size]) -> List<Size> { List.filled(supplies.size, Size(2)) }
+
 fn deal_once(supplies: [Size], requests: [Request], week: Size) -> List<Turn> {
   var queue = new_queue(requests)
-  deal(supplies, requests, edit queue, week)
+  deal(supplies, all_fresh(supplies), requests, edit queue, week)
 }
 
 // Takes the wells' supplies for each week, and returns how many turns each grove got in it.
 fn deal_weeks(weeks: [List<Size>], requests: [Request]) -> List<List<Int>> {
   var queue = new_queue(requests), counts = List<List<Int>>()
   for week, supplies in weeks {
-    turns = deal(supplies, requests, edit queue, week)
+    turns = deal(supplies, all_fresh(supplies), requests, edit queue, week)
     counts.push(List.filled_by(requests.size, grove => received(turns, grove)))
   }
 
@@ -58,6 +60,21 @@ test "a well with nothing to give doesn't link groves, when they choose their we
   requests = pair + [Request { turns: 1, wells: [2] }]
   week = Size(each(0..6))
   expect deal_once([1, 1, 0], requests, week) == deal_once([1, 1, 0], pair, week)
+}
+
+test "the fresher water goes to the saltier field, until the two are even" {
+  (salt, fresh_turns): (Size, Int) = each((0, 2), (10, 3), (20, 4), (5000, 4))
+  requests = [Request { turns: 4, wells: [0, 1] }, Request { turns: 4, wells: [0, 1], salt }]
+  var queue = new_queue(requests)
+  turns = deal([24, 24], [2, 7], requests, edit queue, each(0, 1))
+  expect turns.count(turn => turn == Turn { grove: 1, well: 0 }) == fresh_turns
+    and given(turns, 0) == 4
+}
+
+test "groves that can't trade take turns at the well that they share" {
+  requests = [Request { turns: 1, wells: [0, 1] }, Request { turns: 1, wells: [0, 2] }]
+  week = Size(each(0..4))
+  expect deal_once([1, 1, 1], requests, week).has(Turn { grove: week % 2, well: 0 })
 }
 
 test "a grove with no well gets nothing" {
