@@ -52,6 +52,11 @@ test "groves are marked when their well's share is too small" {
   expect screen_after("-------- ").count("Ψ!") == 4
 }
 
+test "groves that had all their turns aren't marked when they're given more" {
+  screen = screen_after(" l+a")
+  expect screen.count("Ψ4") == 4 and not screen.contains("short of water")
+}
+
 test "Space passes a season, and y goes on to the harvest" {
   expect screen_after("  ").contains("Summer, year 1 ")
   screen = screen_after(" y")
