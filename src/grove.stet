@@ -34,7 +34,12 @@ pub type Grove {
 
 pub fn Grove.new(years_old: Size = 0) -> Grove { Grove { weeks_old: years_old * weeks_per_year } }
 
-pub fn Grove.with_turns(self, turns: Turns) -> Grove { Grove { ..self, turns } }
+pub fn Grove.with_turns(self, turns: Turns) -> Grove {
+  // Only a week's watering makes a grove short, or ends that.
+  claim result.is_short() == @is_short()
+
+  Grove { ..self, turns }
+}
 
 pub fn Grove.years_old(self) -> Size { @weeks_old / weeks_per_year }
 

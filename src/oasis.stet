@@ -99,6 +99,11 @@ pub fn Oasis.pass_week(edit self, week: Size, season: Season, weather: Weather) 
     }
   }
 
+  // A grove is marked as short just when it got fewer than it asked for.
+  claim every site in @sites {
+    if site is :grove(palms) { palms.is_short() == (palms.last_turns != Size(palms.turns)) }
+  }
+
   // The season and the weather decide how much of its water a field loses.
   claim every at, field in old @soils {
     @soils[at].water_evaporated - field.water_evaporated == min(
