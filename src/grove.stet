@@ -22,6 +22,8 @@ pub type Grove {
   pub readonly turns: Turns = customary_turns,
   // How many times it was watered last week, if it had been planted by then.
   pub readonly last_turns: Size? = none,
+  // How many it asked for then.
+  last_asked: Turns = 0,
   // Its place in the queue for odd turns, counted from 1. A new grove has had none, so it goes
   // first.
   pub queue_place: Size = 0,
@@ -45,8 +47,8 @@ pub fn Grove.years_old(self) -> Size { @weeks_old / weeks_per_year }
 
 pub fn Grove.is_dead(self) -> Bool { @failed_years >= fatal_years }
 
-// Whether the wells gave it fewer turns last week than it's meant to have.
-pub fn Grove.is_short(self) -> Bool { @last_turns is some(given) and given < @turns }
+// Whether the wells gave it fewer turns last week than it asked for.
+pub fn Grove.is_short(self) -> Bool { @last_turns is some(given) and given < @last_asked }
 
 // Returns how much of a full crop palms of this age can bear.
 pub fn Grove.maturity(self) -> Percent {
@@ -68,6 +70,7 @@ pub fn Grove.live_week(edit self, turns_given: Size, thirst: Size, drunk: Size) 
   require drunk <= thirst
 
   @last_turns = turns_given
+  @last_asked = @turns
   @weeks_old += 1
   @wanted += thirst
   @missed += thirst - drunk

@@ -475,6 +475,7 @@ spec fn has_noted(before: Site, after: Site, turns: Size, thirst: Int, drunk: In
     :grove(was) => after is :grove(now)
       and grove.has_lived_week(was, now, thirst, drunk)
       and now.last_turns == turns
+      and now.is_short() == (turns < was.turns)
       and now.turns == was.turns
       and now.queue_place == was.queue_place
     :bare | :dead_palms => after == before
