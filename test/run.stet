@@ -1,6 +1,6 @@
 // Types into the built program, PROGRAM, on a terminal of its own, and checks what it draws.
 //
-// It plays one whole game without giving an order. Screens are tested in src/view.tests.
+// It holds keys down, and then plays one whole game. Screens are tested in src/view.tests.
 import exec
 import net
 import settings
@@ -12,6 +12,20 @@ fn wait_for(terminal: net.Conn, edit screen: tui.Pane, text: Str) {
   while not screen.frame(0).text().contains(text) {
     output = tasks.limit_waits(10s, () => terminal.next()) catch _ { none }
     _ = screen.push(output else panic("it didn't show {text}, but {screen.frame(0).text()}"))
+  }
+}
+
+// Types as many keys as two minutes of holding one down would, and sees that the game keeps up.
+fn hold(terminal: net.Conn, edit screen: tui.Pane, keys: Str) {
+  start = Clock.monotonic()
+
+  // They go in batches, so that neither side is left waiting for the other to read.
+  for _ in 0..8 {
+    terminal.add("{keys.repeat(500 / keys.size)}?".bytes)
+    wait_for(terminal, edit screen, "Press Enter to play")
+    terminal.add("\r".bytes)
+    wait_for(terminal, edit screen, "Cutaway")
+    if Clock.monotonic() - start > 20s { panic("it fell behind while {keys} was held down") }
   }
 }
 
@@ -32,6 +46,8 @@ fn main() {
   wait_for(terminal, edit screen, "Press Enter to play")
   terminal.add("\r ".bytes)
   wait_for(terminal, edit screen, "Spring, year 1 ")
+  terminal.add("l".bytes)
+  hold(terminal, edit screen, "a")
   terminal.add("y".repeat(40).bytes)
   wait_for(terminal, edit screen, "new village")
   terminal.add("q".bytes)
