@@ -47,7 +47,7 @@ fn main() {
   terminal.add("\r ".bytes)
   wait_for(terminal, edit screen, "Spring, year 1 ")
   terminal.add("l".bytes)
-  hold(terminal, edit screen, "a")
+  for keys in ["+-", "u", "a", "u", "p", "hl", "v", "r"] { hold(terminal, edit screen, keys) }
   terminal.add("y".repeat(40).bytes)
   wait_for(terminal, edit screen, "new village")
   terminal.add("q".bytes)
