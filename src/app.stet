@@ -15,8 +15,9 @@ pub type App {
   pub readonly lens: Lens = :picture,
   // What came of the last thing that the player did.
   pub readonly notice: Notice = :quiet,
-  // The game and the cursor as they were before each of this season's orders.
-  before_orders: List<(Village, Plot)> = [],
+  // The game and the cursor as they were before each of this season's orders. The whole App is
+  // copied for every key, and freezing these games lets the copies share them.
+  before_orders: List<(Frozen<Village>, Plot)> = [],
 }
   // Taking an order back never turns back time, puts water back or gets rid of salt.
   claim every (earlier, _) in @before_orders {
@@ -58,7 +59,7 @@ pub fn App.next_lens(edit self) { @lens = Lens.all[(Int(@lens) + 1) % Lens.all.s
 pub fn App.order(edit self, order: Order) {
   claim is_refused_or_undoable(old self, self)
 
-  before = copy @game
+  before = Frozen.of(@game)
   cost = @game.order(@cursor, order) catch refusal {
     @notice = :refusal(refusal.message)
     return
@@ -89,14 +90,14 @@ pub fn App.copy_turns(edit self) {
     return
   }
 
-  @before_orders.push((@game, @cursor))
+  @before_orders.push((Frozen.of(@game), @cursor))
   @game.set_all_turns(palms.turns)
   @notice = :news("Every grove is to have {words.turns(palms.turns)} a week.")
 }
 
 pub fn App.undo(edit self) {
   claim if (old @before_orders).last() is some((game, _)) {
-    @game == game
+    @game == game.value
   } else {
     @game == old @game
   }
@@ -106,7 +107,7 @@ pub fn App.undo(edit self) {
     return
   }
 
-  @game = game
+  @game = game.value
   @cursor = cursor
   @notice = :news("Took that order back.")
 }
@@ -135,6 +136,6 @@ spec fn is_refused_or_undoable(before: App, after: App) -> Bool {
   if after.notice is :refusal(_) {
     after.game == before.game and after.before_orders == before.before_orders
   } else {
-    after.before_orders == before.before_orders + [(before.game, before.cursor)]
+    after.before_orders == before.before_orders + [(Frozen.of(before.game), before.cursor)]
   }
 }

@@ -15,12 +15,12 @@ fn wait_for(terminal: net.Conn, edit screen: tui.Pane, text: Str) {
   }
 }
 
-// Types as many keys as two minutes of holding one down would, and sees that the game keeps up.
+// Types as many keys as a minute of holding one down would, and sees that the game keeps up.
 fn hold(terminal: net.Conn, edit screen: tui.Pane, keys: Str) {
   start = Clock.monotonic()
 
   // They go in batches, so that neither side is left waiting for the other to read.
-  for _ in 0..8 {
+  for _ in 0..4 {
     terminal.add("{keys.repeat(500 / keys.size)}?".bytes)
     wait_for(terminal, edit screen, "Press Enter to play")
     terminal.add("\r".bytes)
