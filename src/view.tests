@@ -341,6 +341,10 @@ test "q asks first only if there's a game to lose" {
   expect player.session.has_quit() == has_quit
 }
 
+test "q asks before it throws away the first season's orders" {
+  expect screen_after("hhdkpq").contains("Leave the village?")
+}
+
 type Columns = Int where 0 <= it <= 200
 type Rows = Int where 0 <= it <= 60
 type KeyCount = Int where 1 <= it <= 12
