@@ -345,6 +345,14 @@ test "q asks before it throws away the first season's orders" {
   expect screen_after("hhdkpq").contains("Leave the village?")
 }
 
+test "whatever was pressed, q quits at once only if the game is untouched" (presses: [u8; 5]) {
+  keys = "hldpx+-au r".char_list()
+  var player = Player.new()
+  for choice in presses[..each(1..=5)] { _ = player.press("{keys[choice % keys.size]}") }
+  _ = player.press("q")
+  if player.session.has_quit() { expect player.state.game == Village.new(1) }
+}
+
 type Columns = Int where 0 <= it <= 200
 type Rows = Int where 0 <= it <= 60
 type KeyCount = Int where 1 <= it <= 12
