@@ -45,7 +45,9 @@ pub fn App.restart(edit self) {
 }
 
 // A game isn't saved, so quitting would throw this one away.
-pub fn App.is_midgame(self) -> Bool { @game.seasons_passed > 0 and not @game.is_over() }
+pub fn App.is_midgame(self) -> Bool {
+  (@game.seasons_passed > 0 or not @before_orders.is_empty()) and not @game.is_over()
+}
 
 // The cursor stops at the edge of the map.
 pub fn App.move_cursor(edit self, east: Int, south: Int) {
