@@ -30,3 +30,13 @@ test "when the last family leaves, the game stops at that harvest and opens the 
   expect state.page == :record and not state.is_midgame()
   expect state.notice == :news("Your time as keeper is over. Press n for a new village.")
 }
+
+test "a new village doesn't bring back the weather of the last few" {
+  var state = App.new(each(54_052, 16_262, 20_007)), seeds = Set<Int>()
+  for _ in 0..4 {
+    seeds.add(state.game.seed)
+    state.restart()
+  }
+
+  expect seeds.size == 4
+}
