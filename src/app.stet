@@ -40,6 +40,8 @@ pub fn App.new(seed: Int) -> App { App { game: Village.new(seed) } }
 
 // Starts again, with other weather.
 pub fn App.restart(edit self) {
+  claim @game.seed != old @game.seed
+
   var rng = random.new(@game.seed)
   self = App.new(rng.below(seed_count))
 }
