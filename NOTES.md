@@ -53,4 +53,5 @@ None.
   hungry families leave.
 - Play ends after forty years, or early if the last family leaves. Fewer than five at the end counts
   as abandoned.
-- Games aren't saved.
+- Games aren't saved, so quitting asks first once an order has been given or a season has passed.
+- A new village takes the next seed, and 0 follows 99,999.

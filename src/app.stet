@@ -1,6 +1,5 @@
 // The state of the interface, and what the player can do to it. This knows nothing about the
 // screen.
-import random
 import ./land { Column, Plot, Row }
 import ./oasis { Site }
 import ./orders { Order }
@@ -42,8 +41,7 @@ pub fn App.new(seed: Int) -> App { App { game: Village.new(seed) } }
 pub fn App.restart(edit self) {
   claim @game.seed != old @game.seed
 
-  var rng = random.new(@game.seed)
-  self = App.new(rng.below(seed_count))
+  self = App.new((@game.seed.floor_mod(seed_count) + 1) % seed_count)
 }
 
 // A game isn't saved, so quitting would throw this one away.

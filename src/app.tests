@@ -32,7 +32,9 @@ test "when the last family leaves, the game stops at that harvest and opens the 
 }
 
 test "a new village doesn't bring back the weather of the last few" {
-  var state = App.new(each(54_052, 16_262, 20_007)), seeds = Set<Int>()
+  var state =
+    App.new(each(54_052, 16_262, 20_007, seed_count - 1, Int.max_value(), Int.min_value()))
+  var seeds = Set<Int>()
   for _ in 0..4 {
     seeds.add(state.game.seed)
     state.restart()
