@@ -64,6 +64,11 @@ test "Space passes a season, and y goes on to the harvest" {
   expect screen.contains("Year 1 gave 48 baskets. 1 family came.")
 }
 
+test "one basket is singular, in the store and in a harvest" {
+  expect screen_after("y".repeat(7)).contains(" 1 basket ")
+  expect screen_after("lxlxhkx" + "y".repeat(19)).contains("Year 19 gave 1 basket.")
+}
+
 test "the pool shrinks on the map" {
   expect screen_after("l+++a" + "y".repeat(20)).count("≈") < 13
 }
