@@ -119,7 +119,7 @@ pub fn App.pass_season(edit self) {
   @game.pass_season()
   @notice = :quiet
   if @game.season() == :winter and @game.record.last() is some(entry) {
-    @notice = :news("Year {entry.year} gave {entry.harvest} baskets. {words.events(entry)}")
+    @notice = :news("Year {entry.year} gave {words.baskets(entry.harvest)}. {words.events(entry)}")
   }
 
   if @game.is_over() {

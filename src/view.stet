@@ -85,7 +85,7 @@ fn header(game: Village) {
   ui.row(padding: (1, 0), style: Style { reverse: true, bold: true }, () => {
     ui.label(date, width: :fill)
     ui.label(
-      "{words.families(game.families)}   {game.store} baskets   pool {game.oasis.aquifer.pool_percent()}%"
+      "{words.families(game.families)}   {words.baskets(game.store)}   pool {game.oasis.aquifer.pool_percent()}%"
     )
   })
 }

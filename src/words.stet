@@ -4,6 +4,7 @@ import ./village { Entry }
 pub fn meters(millimeters: Int) -> Text { "{(F64(millimeters) / 1000.0).to_fixed(1)} m" }
 
 pub fn turns(count: Int) -> Text { count.with_noun("turn", "turns") }
+pub fn baskets(count: Int) -> Text { count.with_noun("basket", "baskets") }
 pub fn groves(count: Int) -> Text { count.with_noun("grove", "groves") }
 pub fn families(count: Int) -> Text { count.with_noun("family", "families") }
 
