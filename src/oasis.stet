@@ -99,6 +99,11 @@ pub fn Oasis.pass_week(edit self, week: Size, season: Season, weather: Weather) 
     }
   }
 
+  // Bare ground and dead palms stay as they are.
+  claim every at, site in old @sites {
+    if site is :bare | :dead_palms { @sites[at] == site }
+  }
+
   // A grove is marked as short just when it got fewer than it asked for.
   claim every site in @sites {
     if site is :grove(palms) { palms.is_short() == (palms.last_turns != Size(palms.turns)) }

@@ -31,7 +31,8 @@ pub fn Soil.new() -> Soil { Soil {} }
 // Says that no salt left a field between two times, unless water drained from it too.
 pub spec fn keeps_salt_unless_drained(before: Soil, after: Soil) -> Bool {
   after.water_drained >= before.water_drained
-    and (after.water_drained > before.water_drained or after.salt >= before.salt)
+    and (after.water_drained > before.water_drained
+      or (after.salt >= before.salt and after.salt_drained == before.salt_drained))
 }
 
 pub fn Soil.irrigate(edit self, water: Size, salt: Size) {

@@ -12,14 +12,14 @@ test "a field that dries out keeps all of its salt" {
 }
 
 test "a field that's just full doesn't drain" {
-  var soil = soil_with(capacity, 900)
+  var soil = soil_with(720, 900)
   soil.drain()
   expect soil.salt == 900 and soil.water_drained == 0
 }
 
 test "more drainage carries off more salt" {
   (extra, left) = each((1, 899), (1000, 720), (4000, 450))
-  var soil = soil_with(capacity + extra, 900)
+  var soil = soil_with(720 + extra, 900)
   soil.drain()
   expect soil.salt == left and soil.salt_drained == 900 - left and soil.water_drained == extra
 }

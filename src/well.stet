@@ -32,7 +32,12 @@ pub fn reaches(well: Plot, field: Plot) -> Bool {
 pub fn Well.standing_turns(self, level: Height) -> Size { max(level - @bottom, 0) / turn_water }
 
 // Returns how many turns it can give in a week that begins with the water at this level.
-pub fn Well.supply(self, level: Height) -> Size { min(@share, @standing_turns(level)) }
+pub fn Well.supply(self, level: Height) -> Size {
+  // It holds nothing back: one more turn would go over its share, or below its bottom.
+  claim result == @share or level - (result + 1) * turn_water < @bottom
+
+  min(@share, @standing_turns(level))
+}
 
 // Returns the units of salt in one turn of its water.
 pub fn Well.salinity(self) -> Size {
