@@ -61,6 +61,13 @@ pub fn App.next_lens(edit self) { @lens = Lens.all[(Int(@lens) + 1) % Lens.all.s
 pub fn App.order(edit self, order: Order) {
   claim is_refused_or_undoable(old self, self)
 
+  // It's carried out at the cursor whenever it has a plan that the store can pay for.
+  claim if orders.plan(old @game.oasis, old @cursor, order) returns planned {
+    planned.cost > old @game.store
+      or (@game.oasis.site(old @cursor) == planned.site
+        and @game.store == old @game.store - planned.cost)
+  }
+
   before = Frozen.of(@game)
   cost = @game.order(@cursor, order) catch refusal {
     @notice = :refusal(refusal.message)
@@ -129,6 +136,10 @@ pub fn App.pass_season(edit self) {
 }
 
 pub fn App.pass_to_harvest(edit self) {
+  // It never goes past the next harvest, so the player doesn't lose a chance to give orders.
+  claim @game.seasons_passed <= old @game.seasons_passed / 4 * 4 + 4
+  claim @game.is_over() or @game.seasons_passed == old @game.seasons_passed / 4 * 4 + 4
+
   @pass_season()
   while @game.season() != :winter and not @game.is_over() { @pass_season() }
 }

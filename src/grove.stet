@@ -37,6 +37,8 @@ pub type Grove {
 pub fn Grove.new(years_old: Size = 0) -> Grove { Grove { weeks_old: years_old * weeks_per_year } }
 
 pub fn Grove.with_turns(self, turns: Turns) -> Grove {
+  claim result.turns == turns and Grove { ..result, turns: @turns } == self
+
   // Only a week's watering makes a grove short, or ends that.
   claim result.is_short() == @is_short()
 

@@ -51,6 +51,8 @@ pub fn plan(place: Oasis, plot: Plot, order: Order) -> Plan {
     }
   }
 
+  claim if succeeds { is_outcome(order, place.site(plot), result.site) }
+
   if plot.terrain() == :hills { fail Refusal.in_hills }
   if plot.terrain() == :pool_bed { fail Refusal.in_pool }
 
@@ -68,6 +70,23 @@ pub fn plan(place: Oasis, plot: Plot, order: Order) -> Plan {
     :clear => if site is :bare { fail Refusal.already_bare } else { Plan { site: :bare } }
     :more => Plan { site: adjusted(site, 1) else fail Refusal.at_most }
     :less => Plan { site: adjusted(site, -1) else fail Refusal.at_least }
+  }
+}
+
+// Says that an order did what it's for, and no more. Only clearing removes a well or living palms.
+spec fn is_outcome(order: Order, before: Site, after: Site) -> Bool {
+  step = if order == :more { 1 } else { -1 }
+  match (order, before, after) {
+    (:clear, _, :bare) => true
+    (:plant, :bare | :dead_palms, :grove(now)) => now.weeks_old == 0 and now.turns == 3
+    (:dig, :bare | :dead_palms, :well(now)) => now.share == 24
+    (:dig, :well(was), :well(now)) =>
+      now.bottom == max(was.bottom - 2000, 0) and now.share == was.share
+    (:more | :less, :well(was), :well(now)) =>
+      now.share == was.share + 2 * step and now.bottom == was.bottom
+    (:more | :less, :grove(was), :grove(now)) =>
+      now.turns == was.turns + step and now == was.with_turns(now.turns)
+    else => false
   }
 }
 

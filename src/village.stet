@@ -3,7 +3,7 @@ import ./climate { Season, Weather, weeks_per_season }
 import ./economy
 import ./grove { Grove, Turns }
 import ./land { Plot, plots }
-import ./oasis { Oasis, crop_at, dies_at_harvest, fields_keep_salt }
+import ./oasis { Oasis, Site, crop_at, dies_at_harvest, fields_keep_salt }
 import ./orders { Order, Refusal }
 import ./well { Well }
 
@@ -90,10 +90,22 @@ pub fn Village.order(edit self, plot: Plot, order: Order) -> Size {
 }
 
 pub fn Village.set_all_turns(edit self, turns: Turns) {
+  claim every at, site in old @oasis.sites { has_set_turns(site, @oasis.sites[at], turns) }
   claim @oasis.soils == old @oasis.soils and identical(@oasis.aquifer, old @oasis.aquifer)
   claim identical(self, Village { ..old self, oasis: @oasis })
 
-  for (plot, palms) in @oasis.groves() { @oasis.set_site(plot, :grove(palms.with_turns(turns))) }
+  proof land.plots_are_in_order()
+  for done, plot in plots {
+    invariant every at, site in old @oasis.sites {
+      if at < done {
+        has_set_turns(site, @oasis.sites[at], turns)
+      } else {
+        @oasis.sites[at] == site
+      }
+    }
+
+    if @oasis.site(plot) is :grove(palms) { @oasis.set_site(plot, :grove(palms.with_turns(turns))) }
+  }
 }
 
 // This does nothing once the game is over.
@@ -122,6 +134,10 @@ pub fn Village.pass_season(edit self) {
   claim if old @seasons_passed % 4 != 3 {
     @store == old @store and @families == old @families and @record == old @record
   }
+
+  // Nothing but the weeks and that one harvest touches what stands on the plots.
+  claim Oasis.harvest.calls.size == Village.close_year.calls.size
+  claim Oasis.set_site never called
 
   if @is_over() { return }
   for week in 0..weeks_per_season {
@@ -172,6 +188,10 @@ fn Village.close_year(edit self) {
 
   @store = after.store
   @families = after.families
+}
+
+spec fn has_set_turns(before: Site, after: Site, turns: Turns) -> Bool {
+  if before is :grove(palms) { after == :grove(palms.with_turns(turns)) } else { after == before }
 }
 
 spec fn is_true_entry(entry: Entry, before: Village, after: Village) -> Bool {
