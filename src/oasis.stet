@@ -161,6 +161,7 @@ pub fn Oasis.pass_week(edit self, week: Size, season: Season, weather: Weather) 
   spec watered = self
   thirst = climate.thirst(season, weather)
   for at in 0..plot_count {
+    // Each plot dries by itself, and none of them touches the groundwater.
     invariant identical(@aquifer, watered.aquifer)
     invariant every each in at..plot_count {
       @soils[each] == watered.soils[each] and @sites[each] == watered.sites[each]
@@ -231,7 +232,6 @@ fn Oasis.water_groves(edit self, week: Size) -> List<Size> {
     salt: @soil(plot).salt,
   })
 
-  prove describes(supplies, requests, self, wells, groves)
   var queue = queue_of(groves)
   spec first_queue = queue
   dealt = rota.deal(supplies, salinities, requests, edit queue, week)

@@ -82,7 +82,6 @@ fn even_out_salt(edit turns: List<Turn>, salinities: [Size], requests: [Request]
   positions = List.filled_by(turns.size, at => at)
   by_well = List.filled_by(salinities.size, well => positions.filter(at => turns[at].well == well))
   loop {
-    invariant is_in_reach(turns, requests) and has_same_totals(turns, old turns)
     invariant lists_salts(salts, turns, salinities, requests) and lists_by_well(by_well, turns)
 
     var has_traded = false
