@@ -1,7 +1,16 @@
 # Notes
 
 ## Open questions
-None.
+- Should the fresher water go to the saltier field? The spec doesn't say how salt is shared out. Today
+  it does, even between groves with different turns, so a clean field takes the brackish water until it
+  catches up. The alternative is the same mix of wells for every grove, whatever its field holds.
+- Should "Crop lost to thirst" be what's already lost? Today it's what the harvest would lose if the
+  year went on as it has so far. A grove with no water in winter shows 100%, and can still bear 7
+  baskets of 12. The alternative is to count what it has missed against the whole year's thirst.
+- Should the cutaway draw the pool to scale? Today a full pool is drawn 3 m deep, which makes its fall
+  easy to see, but puts its surface about a meter above the groundwater that feeds it.
+- Should water that reaches the ground away from the pool run off? Today it stays in the aquifer. With
+  no pumping and a long run of wet years, it can stand some 15 cm above the ground.
 
 ## Rules that must always hold
 1. Groundwater only moves from a higher level to a lower one.
@@ -29,6 +38,7 @@ None.
   more than its share, which is from 0 to 24 a week in steps of two.
 - A grove asks for 0 to 6 turns a week, and starts with 3. Each turn comes from the well in reach that
   has most to spare. First turns are given before second ones, and so on.
+- A grove is marked as short of water if it got fewer turns last week than it asked for then.
 - An odd turn is one that could have gone instead to a grove that has fewer that week, and wanted it.
   Groves queue for them, and one that gets an odd turn goes to the back. So among groves that draw on
   the same wells and want one, none gets a second before each has had one. The queue lasts through

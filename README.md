@@ -43,7 +43,9 @@ it falls, and fields whiten with salt.
 
 **Sharing**
 - No grove goes short of a turn that the wells could have given it without taking one from another.
-- A grove that's short is at most one turn behind any other on the same wells.
+  A well offers every whole turn that stands in it, up to its share.
+- A grove that's short is at most one turn behind any other on the same wells. It counts as short just
+  when it got fewer turns than it asked for, and changing its turns afterward doesn't alter that.
 - Of two groves with the same wells and wishes, one gains a turn on the other only by falling behind
   it in the queue, and gets ahead again only by losing one. A harvest leaves the queue alone. It
   follows that they stay within one turn over any run of weeks, but the claims are about one week or
@@ -62,8 +64,11 @@ it falls, and fields whiten with salt.
 - An order never costs more than the store holds, and one that's refused changes nothing. Open ground
   can always be dug or planted if the store can pay, at 4 baskets a meter or 8 a grove, and the hills
   and the pool never can. Undo restores the game as it was before the last order.
+- An order changes only what it's for: a well by 2 m or two turns of its share, or a grove by one turn.
+  None but clearing removes a well or living palms. Giving turns to all groves misses none.
 - A season is twelve weeks, numbered from the start of the game, and the year is reckoned once, after
-  autumn. Time stops after forty years, or when the last family leaves.
+  autumn. Time stops after forty years, or when the last family leaves. Going on to the harvest stops
+  at the next one.
 - A harvest is 12 baskets a grove on silt and 10 on gravel, less what youth, thirst and salt cost.
   Palms die just when thirst and salt leave nothing for a second harvest in a row.
 - The year's income is that harvest and the tolls. Families leave just when it and the store can't
@@ -71,10 +76,11 @@ it falls, and fields whiten with salt.
 - Each year's entry in the record has its true harvest, dead groves, families, salt and pumping.
 
 **Where the proofs stop.** The claims use some of the game's own definitions, so a slip in one would
-change both. These are only tested: which plots are hills, silt or pool, how far a well reaches, each
-year's weather and its numbers, how much a field holds, what youth, thirst and salt cost a crop, the
-pool's percentage and the tolls. That a season keeps what its twelve weeks did, and does nothing more
-to the oasis, is tested too. The proofs cover calls that return, and don't rule out a panic.
+change both. These are only tested: which plots are hills, silt or pool, how high the ground is, how
+far a well reaches, each year's weather and its numbers, how much a turn is and a field holds, what
+youth, thirst and salt cost a crop, the pool's percentage and the tolls. That a season keeps what its
+twelve weeks did, and does nothing more to the oasis, is tested too. The proofs cover calls that
+return, and don't rule out a panic or an endless loop.
 
 ## What's only tested
 - The hollow spreads, and the spring responds years later.
@@ -83,9 +89,10 @@ to the oasis, is tested too. The proofs cover calls that return, and don't rule 
   that the odd turns go round. The rota is compared with brute force on generated cases. Groves that
   share no well with a farm change nothing in its fields.
 - How much salt drainage carries off, how many families come or leave, and the verdict.
-- What deepening, clearing and changing turns do to a plot, and which other orders are refused.
+- When deepening, clearing and changing turns are allowed, and that no order is taken after the end.
 - The screens and the keys, including the map's colors and dry wells.
 - The balance. Simple keepers play whole games, in which a modest village meets the goal, a greedy one
-  dries the pool and a stingy one is ruined by salt. It isn't known that every seed can be won.
+  dries the pool and a stingy one is ruined by salt. A separate search, which the tests don't
+  repeat, found a win for each seed below 2,000. It isn't known that every seed has one.
 
 Indexes, ranges and overflow are checked at run time wherever the compiler hasn't ruled them out.
