@@ -1,16 +1,7 @@
 # Notes
 
 ## Open questions
-- Should the fresher water go to the saltier field? The spec doesn't say how salt is shared out. Today
-  it does, even between groves with different turns, so a clean field takes the brackish water until it
-  catches up. The alternative is the same mix of wells for every grove, whatever its field holds.
-- Should "Crop lost to thirst" be what's already lost? Today it's what the harvest would lose if the
-  year went on as it has so far. A grove with no water in winter shows 100%, and can still bear 7
-  baskets of 12. The alternative is to count what it has missed against the whole year's thirst.
-- Should the cutaway draw the pool to scale? Today a full pool is drawn 3 m deep, which makes its fall
-  easy to see, but puts its surface about a meter above the groundwater that feeds it.
-- Should water that reaches the ground away from the pool run off? Today it stays in the aquifer. With
-  no pumping and a long run of wet years, it can stand some 15 cm above the ground.
+None.
 
 ## Rules that must always hold
 1. Groundwater only moves from a higher level to a lower one.
@@ -26,6 +17,9 @@
 7. I never spend dates that I don't have, and an order that's refused costs me nothing.
 8. No grove goes short of a turn that the wells could have given it without taking one from another
    grove.
+9. A grove's "Crop lost to thirst" never falls between harvests. Thirst costs it at least that much at
+   the harvest, and exactly that much if it lacks nothing in the meantime.
+10. The wells marked `(!` or `><` are just those that the sidebar counts as low or dry.
 
 ## Other rules
 - A year runs from winter to a harvest at the end of autumn, and each season is twelve weeks.
@@ -36,6 +30,8 @@
   A meter costs 4 baskets and a grove costs 8. Clearing is free, and pays nothing back.
 - A well reaches about three plots. It lifts only whole turns, only those that groves ask for, and no
   more than its share, which is from 0 to 24 a week in steps of two.
+- A well is dry when less than a whole turn stands in it, and otherwise low when less than a meter
+  does. Its share has no bearing on that, and it has the same mark in all three views.
 - A grove asks for 0 to 6 turns a week, and starts with 3. Each turn comes from the well in reach that
   has most to spare. First turns are given before second ones, and so on.
 - A grove is marked as short of water if it got fewer turns last week than it asked for then.
@@ -54,6 +50,9 @@
 - Salt costs nothing up to 1,200 units, and the whole crop at 5,200. Thirst costs the whole crop when
   a grove gets 40% of its water or less. Palms die when thirst and salt leave nothing for two harvests
   in a row, and their salt stays in the plot.
+- "Crop lost to thirst" counts what a grove has missed against its thirst for the whole year, in this
+  year's weather, or from its planting to the harvest if it's newer. It's rounded down, stops at 100%,
+  and starts again from 0% after a harvest. Young palms show it too.
 - Palms bear 40% of a crop at three years old, 70% at four, and then all of it, which is 12 baskets on
   silt and 10 on gravel.
 - Caravans pay 20 baskets a year for the pool at its first size, and in proportion as it shrinks or

@@ -29,6 +29,12 @@ On the map, `()` is a well and `><` a dry one. `Ψ4` is a grove with four turns 
 that's short of water, `v` is young palms and `†` dead ones. The ground reddens as the water under
 it falls, and fields whiten with salt.
 
+In the cutaway, the pool isn't drawn to scale. It's drawn deeper, so that its fall is easy to see.
+
+## Limits
+Groundwater doesn't run off away from the pool. With no pumping and a long run of wet years, it can
+stand a little above the ground.
+
 ## What's proved
 **Water**
 - Each week, water flows from each plot to its lower neighbors, the hills feed only their own plots
