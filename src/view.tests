@@ -213,7 +213,7 @@ test "groves on a short well lose alike, despite a farm across the pool" {
   var player = Player.new()
   _ = player.press(cut_share_to_10 + make_eastern_farm + "   ")
   for keys in ["lk", "j", "l", "hj"] {
-    expect has_fact(player.press(keys), "Crop lost to thirst", "27%")
+    expect has_fact(player.press(keys), "Crop lost to thirst", "20%")
   }
 
   expect player.press(" ").contains("Year 1 gave 36 baskets.")
@@ -289,6 +289,50 @@ test "two farms that aren't short get all of their turns" {
   expect player.press(make_eastern_farm + "y").contains("Year 1 gave 48 baskets.")
   expect player.salt_of_first_four() + player.salt_of_other_groves() == List.filled(10, Size(288))
   expect player.state.game.record[0].turns_pumped == 1440
+}
+
+// Reads "Crop lost to thirst" off the screen, for the grove under the cursor.
+fn Player.shown_loss(edit self) -> Int {
+  (_, some(rest)) = @press("").cut_text("Crop lost to thirst") else panic("it isn't on a grove")
+  rest.cut('%').0.trim().to_int() else panic("the loss isn't a number")
+}
+
+// Returns the loss that's shown after each run of keys.
+fn Player.losses_after(edit self, runs: [Str]) -> List<Int> {
+  runs.map(keys => {
+    _ = @press(keys)
+    @shown_loss()
+  })
+}
+
+test "a winter without water loses a fifth of the crop, and the rest can be saved" {
+  var player = Player.new()
+  expect player.losses_after(["l--- ", "++++++ ", " ", " "]) == [20, 20, 20, 0]
+  expect player.press("").contains("Year 1 gave 46 baskets.")
+}
+
+test "a grove that's never watered loses its crop season by season" {
+  var player = Player.new()
+  expect player.losses_after(["l--- ", " ", " ", " "]) == [20, 62, 100, 0]
+  expect player.press("").contains("Year 1 gave 36 baskets.")
+}
+
+test "a grove on a short well loses nothing until its field has dried out" {
+  var player = Player.new()
+  expect player.losses_after(["{cut_share_to_10}l ", " ", " ", " "]) == [0, 0, 20, 0]
+  expect player.press("").contains("Year 1 gave 36 baskets.")
+}
+
+test "a new grove's loss counts against its thirst from planting to harvest" {
+  var player = Player.new()
+  expect player.losses_after(["  hp", " "]) == [0, 33]
+}
+
+test "a dry year's loss counts against a dry year's thirst" {
+  var player = Player.new()
+  expect player.press("ly").contains("year 2 of 40 (dry)")
+  expect player.losses_after([" ", " ", " ", " "]) == [0, 0, 15, 0]
+  expect player.press("").contains("Year 2 gave 36 baskets.")
 }
 
 test "r opens the record at its latest year, and goes back" {
