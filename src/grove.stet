@@ -108,6 +108,11 @@ pub spec fn has_lived_week(before: Grove, after: Grove, thirst: Int, drunk: Int)
     and after.failed_years == before.failed_years
 }
 
+// Says that a grove's loss hasn't fallen, and is just the same if it has missed no more water.
+pub spec fn is_lost_for_good(before: Grove, loss: Int, after: Grove, later_loss: Int) -> Bool {
+  later_loss >= loss and (after.missed > before.missed or later_loss == loss)
+}
+
 pub spec fn differs_only_in_queue(before: Grove, after: Grove) -> Bool {
   after == Grove { ..before, queue_place: after.queue_place }
 }

@@ -20,7 +20,7 @@ const noticeable_damage = 5
 
 pub fn show(game: Village, cursor: Plot) {
   // A fixed height keeps the rest from jumping as the cursor moves.
-  ui.column(height: :fixed(8), () => plot_facts(game.oasis, cursor))
+  ui.column(height: :fixed(8), () => plot_facts(game, cursor))
   village_facts(game)
 }
 
@@ -35,11 +35,12 @@ fn fact(name: Str, value: Str, is_bad: Bool = false) {
   })
 }
 
-fn plot_facts(place: Oasis, plot: Plot) {
+fn plot_facts(game: Village, plot: Plot) {
+  place = game.oasis
   terrain = plot.terrain()
   match place.site(plot) {
     :well(shaft) => well_facts(place, plot, shaft)
-    :grove(palms) => grove_facts(place, plot, palms)
+    :grove(palms) => grove_facts(game, plot, palms)
     :dead_palms => open_facts(place, plot, "Dead palms")
     :bare => match terrain {
       :hills => described(
@@ -76,7 +77,8 @@ fn well_facts(place: Oasis, plot: Plot, shaft: Well) {
 
 fn is_low(shaft: Well, level: Int) -> Bool { level - shaft.bottom < low_water }
 
-fn grove_facts(place: Oasis, plot: Plot, palms: Grove) {
+fn grove_facts(game: Village, plot: Plot, palms: Grove) {
+  lost = game.lost_to_thirst(palms)
   heading("Grove, {palms.years_old().with_noun("year", "years")} old")
   fact("Watering (+/-)", words.turns(palms.turns))
   fact(
@@ -84,8 +86,8 @@ fn grove_facts(place: Oasis, plot: Plot, palms: Grove) {
     if palms.last_turns is some(got) { words.turns(got) } else { "-" },
     is_bad: palms.is_short(),
   )
-  fact("Crop lost to thirst", "{palms.thirst_damage()}%", is_bad: palms.thirst_damage() > 0)
-  salt_facts(place, plot)
+  fact("Crop lost to thirst", "{lost}%", is_bad: lost > 0)
+  salt_facts(game.oasis, plot)
 }
 
 fn salt_facts(place: Oasis, plot: Plot) {

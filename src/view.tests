@@ -1,5 +1,6 @@
 // A Session runs the view with no terminal.
 import ./climate { Season }
+import ./grove { Turns }
 import ./oasis { Oasis }
 import ./well { turn_water }
 
@@ -333,6 +334,32 @@ test "a dry year's loss counts against a dry year's thirst" {
   expect player.press("ly").contains("year 2 of 40 (dry)")
   expect player.losses_after([" ", " ", " ", " "]) == [0, 0, 15, 0]
   expect player.press("").contains("Year 2 gave 36 baskets.")
+}
+
+// The seasons that pass before a grove is followed. Seed 1 has every kind of weather by then.
+type Wait = Int where 0 <= it < 28
+
+test "the loss that's shown is what a grove has missed, of all its thirst up to the harvest" (
+  wait: Wait,
+  turns: [Turns; 4],
+) {
+  field = land.Plot { column: 10, row: 6 }
+  var player = Player.new()
+  _ = player.press("d" + " ".repeat(wait) + "hp")
+  var wanted = 0, missed = 0
+  for at, asked in turns {
+    (season, weather) = ((wait + at) % 4, player.state.game.weather())
+    thirsts = Season.all.map(each => 12 * climate.thirst(each, weather))
+    if at == 0 or season == 0 { wanted = thirsts[season..].sum() }
+
+    drunk_before = player.state.game.oasis.soil(field).water_evaporated
+    _ = player.press("------" + "+".repeat(asked) + " ")
+    drunk = player.state.game.oasis.soil(field).water_evaporated - drunk_before
+    missed = if season == 3 { 0 } else { missed + thirsts[season] - drunk }
+
+    // Missing 60% of its water costs it the whole crop.
+    expect player.shown_loss() == min(1000 * missed / (6 * wanted), 100)
+  }
 }
 
 test "r opens the record at its latest year, and goes back" {

@@ -5,6 +5,7 @@ import ./grove { Grove, Turns }
 import ./land { Plot, plots }
 import ./oasis { Oasis, Site, crop_at, dies_at_harvest, fields_keep_salt }
 import ./orders { Order, Refusal }
+import ./soil { Percent }
 import ./well { Well }
 
 // The player keeps the water for this many years.
@@ -41,6 +42,12 @@ pub type Village {
   pub readonly seasons_passed: Size = 0,
   pub readonly record: List<Entry> = [],
 }
+  // Between harvests, nothing wins back a crop that's lost to thirst.
+  claim every method {
+    if @record.size == old @record.size {
+      every plot in plots { keeps_loss(old self, self, plot) }
+    }
+  }
 
 pub fn Village.new(seed: Int) -> Village {
   var place = Oasis.new()
@@ -62,6 +69,9 @@ pub fn Village.is_over(self) -> Bool {
 
   @families == 0 or @year() > term_years
 }
+
+// Returns how much of a grove's coming harvest is lost for good, even if it lacks nothing from now.
+pub fn Village.lost_to_thirst(self, palms: Grove) -> Percent { palms.thirst_damage() }
 
 // Carries out an order, and returns what it cost.
 pub fn Village.order(edit self, plot: Plot, order: Order) -> Size {
@@ -139,6 +149,11 @@ pub fn Village.pass_season(edit self) {
   claim Oasis.harvest.calls.size == Village.close_year.calls.size
   claim Oasis.set_site never called
 
+  // The harvest bears out what was shown as lost to thirst before autumn.
+  claim before Village.close_year(ripe) {
+    every plot in plots { pays_loss(old self, ripe.oasis, plot) }
+  }
+
   if @is_over() { return }
   for week in 0..weeks_per_season {
     @oasis.pass_week(@seasons_passed * weeks_per_season + week, @season(), @weather())
@@ -192,6 +207,20 @@ fn Village.close_year(edit self) {
 
 spec fn has_set_turns(before: Site, after: Site, turns: Turns) -> Bool {
   if before is :grove(palms) { after == :grove(palms.with_turns(turns)) } else { after == before }
+}
+
+// Says that a grove that stood on a plot at both times has lost no less by the second.
+spec fn keeps_loss(before: Village, after: Village, plot: Plot) -> Bool {
+  :grove(was) = before.oasis.site(plot) else return true
+  :grove(now) = after.oasis.site(plot) else return true
+  grove.is_lost_for_good(was, before.lost_to_thirst(was), now, after.lost_to_thirst(now))
+}
+
+// Says the same of what thirst costs it when `ripe` is harvested.
+spec fn pays_loss(before: Village, ripe: Oasis, plot: Plot) -> Bool {
+  :grove(was) = before.oasis.site(plot) else return true
+  ripe.site(plot) is :grove(now)
+    and grove.is_lost_for_good(was, before.lost_to_thirst(was), now, now.thirst_damage())
 }
 
 spec fn is_true_entry(entry: Entry, before: Village, after: Village) -> Bool {
