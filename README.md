@@ -77,6 +77,9 @@ stand a little above the ground.
   at the next one.
 - A harvest is 12 baskets a grove on silt and 10 on gravel, less what youth, thirst and salt cost.
   Palms die just when thirst and salt leave nothing for a second harvest in a row.
+- A grove's crop lost to thirst never falls between harvests, and rises only if it misses water. When
+  autumn ends, thirst costs it at least that much, and exactly that much if it has lacked nothing since.
+  The figure's size, and that the sidebar shows it, are only tested.
 - The year's income is that harvest and the tolls. Families leave just when it and the store can't
   feed them all, and none comes unless the income would have fed it too.
 - Each year's entry in the record has its true harvest, dead groves, families, salt and pumping.

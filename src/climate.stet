@@ -24,6 +24,11 @@ pub fn thirst(season: Season, weather: Weather) -> Size {
   season.thirst * weather.thirst_percent / 100
 }
 
+// Returns what a field loses from the start of a season to the end of that year.
+pub fn thirst_until_harvest(season: Season, weather: Weather) -> Size {
+  weeks_per_season * Season.all[Int(season)..].sum(later => thirst(later, weather))
+}
+
 // Returns the weather of a year, counted from 1. A game always opens with a usual one.
 pub fn weather(seed: Int, year: Int) -> Weather {
   if year == 1 { return :usual }

@@ -2,6 +2,8 @@
 import ./climate { weeks_per_season }
 import ./soil { Percent }
 
+part proofs/grove
+
 pub const max_turns = 6
 
 // Enough for a usual year, but with nothing over to rinse the soil.
@@ -62,10 +64,10 @@ pub fn Grove.maturity(self) -> Percent {
   }
 }
 
-// Returns how much of the coming harvest thirst has cost so far.
-pub fn Grove.thirst_damage(self) -> Percent {
-  if @wanted == 0 { return 0 }
-  min(@missed * 100 * 100 / (@wanted * (100 - wilting_percent)), 100)
+// Returns how much thirst costs it at a harvest, if it wants and gets `to_come` more before then.
+pub fn Grove.thirst_damage(self, to_come: Size = 0) -> Percent {
+  if @missed == 0 { return 0 }
+  min(@missed * 100 * 100 / ((@wanted + to_come) * (100 - wilting_percent)), 100)
 }
 
 pub fn Grove.live_week(edit self, turns_given: Size, thirst: Size, drunk: Size) {
@@ -106,6 +108,11 @@ pub spec fn has_lived_week(before: Grove, after: Grove, thirst: Int, drunk: Int)
     and after.wanted == before.wanted + thirst
     and after.missed == before.missed + thirst - drunk
     and after.failed_years == before.failed_years
+}
+
+// Says that a grove has wanted this much more water, and hasn't forgotten any that it missed.
+pub spec fn has_thirsted(before: Grove, after: Grove, thirst: Int) -> Bool {
+  after.wanted == before.wanted + thirst and after.missed >= before.missed
 }
 
 // Says that a grove's loss hasn't fallen, and is just the same if it has missed no more water.

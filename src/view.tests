@@ -336,6 +336,12 @@ test "a dry year's loss counts against a dry year's thirst" {
   expect player.press("").contains("Year 2 gave 36 baskets.")
 }
 
+test "a wet year's loss counts against a wet year's thirst" {
+  var player = Player.new()
+  expect player.press("dl+ah" + "y".repeat(6)).contains("year 7 of 40 (wet)")
+  expect player.losses_after(["hp--- ", " ", " ", " "]) == [20, 62, 100, 0]
+}
+
 // The seasons that pass before a grove is followed. Seed 1 has every kind of weather by then.
 type Wait = Int where 0 <= it < 28
 
@@ -345,7 +351,9 @@ test "the loss that's shown is what a grove has missed, of all its thirst up to 
 ) {
   field = land.Plot { column: 10, row: 6 }
   var player = Player.new()
-  _ = player.press("d" + " ".repeat(wait) + "hp")
+
+  // The first farm is kept well, so that the store can always pay for the planting.
+  _ = player.press("dl+ah" + " ".repeat(wait) + "hp")
   var wanted = 0, missed = 0
   for at, asked in turns {
     (season, weather) = ((wait + at) % 4, player.state.game.weather())

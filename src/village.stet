@@ -8,6 +8,8 @@ import ./orders { Order, Refusal }
 import ./soil { Percent }
 import ./well { Well }
 
+part proofs/village
+
 // The player keeps the water for this many years.
 pub const term_years = 40
 
@@ -71,7 +73,9 @@ pub fn Village.is_over(self) -> Bool {
 }
 
 // Returns how much of a grove's coming harvest is lost for good, even if it lacks nothing from now.
-pub fn Village.lost_to_thirst(self, palms: Grove) -> Percent { palms.thirst_damage() }
+pub fn Village.lost_to_thirst(self, palms: Grove) -> Percent {
+  palms.thirst_damage(to_come: climate.thirst_until_harvest(@season(), @weather()))
+}
 
 // Carries out an order, and returns what it cost.
 pub fn Village.order(edit self, plot: Plot, order: Order) -> Size {
@@ -156,11 +160,18 @@ pub fn Village.pass_season(edit self) {
 
   if @is_over() { return }
   for week in 0..weeks_per_season {
+    invariant have_thirsted(old self, @oasis, week)
+
     @oasis.pass_week(@seasons_passed * weeks_per_season + week, @season(), @weather())
   }
 
-  if @season() == :autumn { @close_year() }
+  if @season() == :autumn {
+    proof autumn_pays_losses(old self, @oasis)
+    @close_year()
+  }
+
   @seasons_passed += 1
+  proof season_keeps_losses(old self, self)
 }
 
 fn Village.close_year(edit self) {
@@ -207,6 +218,16 @@ fn Village.close_year(edit self) {
 
 spec fn has_set_turns(before: Site, after: Site, turns: Turns) -> Bool {
   if before is :grove(palms) { after == :grove(palms.with_turns(turns)) } else { after == before }
+}
+
+// Says that each grove still stands, and has wanted this many weeks more of the season's water.
+spec fn have_thirsted(before: Village, after: Oasis, weeks: Int) -> Bool {
+  every at, site in before.oasis.sites {
+    if site is :grove(was) {
+      after.sites[at] is :grove(now)
+        and grove.has_thirsted(was, now, weeks * climate.thirst(before.season(), before.weather()))
+    }
+  }
 }
 
 // Says that a grove that stood on a plot at both times has lost no less by the second.
