@@ -173,6 +173,25 @@ test "a well that its neighbors have dried up says so, on the map and in the sid
   expect has_fact(screen_after("dddd"), "Salt in a turn", "3")
 }
 
+// Returns the two characters that the map has for a plot.
+fn Player.mark(edit self, plot: land.Plot) -> Text {
+  line = @press("").lines()[2 + plot.row].char_list()
+  column = map.gutter + 2 * plot.column
+  "{line[column]}{line[column + 1]}"
+}
+
+test "a low well is marked in every view, until it's deepened" {
+  (first, eastern) = (village.first_well, land.Plot { column: 20, row: 6 })
+  var player = Player.new()
+  _ = player.press(each("", "v", "vv") + "llllllllldkplpjpjphphp+++ahhhhhhhhk")
+  expect player.press("yy").contains("1 well low or dry")
+  expect player.mark(eastern) == "(!" and player.mark(first) == "()"
+  expect player.press("yy").contains("2 wells low or dry")
+  expect player.mark(eastern) == "(!" and player.mark(first) == "(!"
+  expect player.press("d").contains("1 well low or dry") and player.mark(first) == "()"
+  expect player.press("u").contains("2 wells low or dry") and player.mark(first) == "(!"
+}
+
 test "groves that die are reported at the harvest, on the map and in the record" {
   var player = Player.new()
   screen = player.press("xyyl")
