@@ -25,9 +25,10 @@ It needs a window of 80 by 24, and draws larger pictures in a larger one.
 | `r` | Open the village record, which charts the harvests against the pool |
 | `?`, `q`, `n` | Help, quit, and a new village once the game is over |
 
-On the map, `()` is a well and `><` a dry one. `Ψ4` is a grove with four turns a week, `Ψ!` is one
-that's short of water, `v` is young palms and `†` dead ones. The ground reddens as the water under
-it falls, and fields whiten with salt.
+On the map, `()` is a sound well, `(!` on purple is a low one, with less than a meter of water in it,
+and `><` is a dry one. `Ψ4` is a grove with four turns a week, `Ψ!` is one that's short of water, `v`
+is young palms and `†` dead ones. The ground reddens as the water under it falls, and fields whiten
+with salt.
 
 In the cutaway, the pool isn't drawn to scale. It's drawn deeper, so that its fall is easy to see.
 
@@ -99,7 +100,8 @@ return, and don't rule out a panic or an endless loop.
   share no well with a farm change nothing in its fields.
 - How much salt drainage carries off, how many families come or leave, and the verdict.
 - When deepening, clearing and changing turns are allowed, and that no order is taken after the end.
-- The screens and the keys, including the map's colors and dry wells.
+- The screens and the keys, including the map's colors, and that it marks just the wells that the
+  sidebar counts as low or dry.
 - The balance. Simple keepers play whole games, in which a modest village meets the goal, a greedy one
   dries the pool and a stingy one is ruined by salt. A separate search, which the tests don't
   repeat, found a win for each seed below 2,000. It isn't known that every seed has one.

@@ -156,7 +156,7 @@ fn draw_site(edit frame: Frame, place: Oasis, plot: Plot, window: Window, core: 
       })
     }
     :well(shaft) => {
-      is_dry = shaft.standing_turns(place.aquifer.level(plot)) == 0
+      is_dry = shaft.condition(place.aquifer.level(plot)) == :dry
       frame.put(
         column,
         surface,

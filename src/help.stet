@@ -29,7 +29,8 @@ pub fn show() {
   ui.text(
     "A well () waters groves Ψ up to {well.reach} plots away, and lifts {well.max_share} turns a week at most. "
       + "Its hollow spreads, dries up shallow wells ><, and reaches the spring years later. "
-      + "Wells near the hills cost more, but take less from the pool."
+      + "Wells near the hills cost more, but take less from the pool. "
+      + "A well marked (! is low, with less than a meter of water in it."
   )
   ui.text(
     "Three turns a week slake a grove, but all their salt stays behind. A fourth drains through, and "

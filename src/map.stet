@@ -7,7 +7,7 @@ import ./land { Plot, meter }
 import ./oasis { Oasis }
 import ./paint { Tint }
 import ./soil { Soil }
-import ./well
+import ./well { Condition }
 
 // The columns to the left of the map, which the cutaway uses for its scale.
 pub const gutter = 3
@@ -49,10 +49,7 @@ fn tile_for(place: Oasis, plot: Plot, cursor: Plot) -> Tile {
   ground = salted(ground_tint(place, plot), place.soil(plot))
   match place.site(plot) {
     :grove(palms) => grove_tile(palms, place.soil(plot))
-    :well(shaft) if shaft.standing_turns(place.aquifer.level(plot)) == 0 => {
-      Tile { glyph: "><", style: Style { ..paint.chalk.on(paint.alarm), bold: true } }
-    }
-    :well(_) => Tile { glyph: "()", style: Style { ..paint.chalk.on(paint.water), bold: true } }
+    :well(shaft) => well_tile(shaft.condition(place.aquifer.level(plot)))
     :dead_palms => Tile { glyph: "†", style: ground.with_text() }
     :bare if place.site(cursor) is :well(_) and well.reaches(cursor, plot) => {
       Tile { glyph: "∘", style: ground.with_text() }
@@ -99,6 +96,16 @@ pub fn salted(base: Tint, field: Soil) -> Tint {
 
 pub fn palm_glyph(palms: Grove) -> Str {
   if palms.maturity() == 0 { "v" } else { "Ψ" }
+}
+
+fn well_tile(condition: Condition) -> Tile {
+  (glyph, tint) = match condition {
+    :sound => ("()", paint.water)
+    :low => ("(!", paint.warning)
+    :dry => ("><", paint.alarm)
+  }
+
+  Tile { glyph, style: Style { ..paint.chalk.on(tint), bold: true } }
 }
 
 fn grove_tile(palms: Grove, field: Soil) -> Tile {

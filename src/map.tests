@@ -42,16 +42,18 @@ fn farmed(years: Int) -> Oasis {
   place
 }
 
-test "a well is drawn as dry just when it can't give a whole turn" {
+test "a well is drawn as low under a meter, and as dry just when it can't give a whole turn" {
   (water, glyph, tint) = each(
     (-meter, "><", paint.alarm),
     (turn_water - 1, "><", paint.alarm),
-    (turn_water, "()", paint.water),
+    (turn_water, "(!", paint.warning),
+    (meter - 1, "(!", paint.warning),
+    (meter, "()", paint.water),
   )
 
   // A well that has no share is only idle.
   shaft = Well { bottom: Oasis.new().aquifer.level(spot) - water, share: each(0, 24) }
-  picture = drawn(with_site(:well(shaft)))
+  picture = drawn(with_site(:well(shaft)), each(Lens.all))
   expect tile_at(picture, spot).glyph == glyph and background_at(picture, spot) == tint
 }
 

@@ -19,6 +19,7 @@ pub const ripple = Tint { red: 84, green: 170, blue: 240 }
 pub const dates = Tint { red: 222, green: 160, blue: 48 }
 pub const hollow = Tint { red: 196, green: 84, blue: 44 }
 pub const abyss = Tint { red: 70, green: 16, blue: 52 }
+pub const warning = Tint { red: 170, green: 40, blue: 190 }
 pub const alarm = Tint { red: 220, green: 30, blue: 30 }
 pub const gold = Tint { red: 255, green: 226, blue: 60 }
 

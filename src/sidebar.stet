@@ -12,9 +12,6 @@ import ./words
 
 pub const width = 28
 
-// A well with less water than this in it will soon be unable to give its share.
-const low_water = land.meter
-
 // Salt is worth a warning once it costs a grove about a basket.
 const noticeable_damage = 5
 
@@ -62,20 +59,18 @@ fn described(title: Str, description: Str) {
 
 fn well_facts(place: Oasis, plot: Plot, shaft: Well) {
   level = place.aquifer.level(plot)
-  is_dry = shaft.standing_turns(level) == 0
+  condition = shaft.condition(level)
   heading("Well, {words.meters(plot.ground() - shaft.bottom)} deep")
   fact(
     "Water in it",
-    if is_dry { "dry" } else { words.meters(level - shaft.bottom) },
-    is_bad: is_low(shaft, level),
+    if condition == :dry { "dry" } else { words.meters(level - shaft.bottom) },
+    is_bad: condition != :sound,
   )
   fact("Share (+/-)", words.turns(shaft.share))
   fact("Gave last week", words.turns(shaft.last_turns))
   fact("Salt in a turn", "{shaft.salinity()}", is_bad: shaft.bottom < well.brackish_level)
   price(place, plot, :dig, "Deepen (d)")
 }
-
-fn is_low(shaft: Well, level: Int) -> Bool { level - shaft.bottom < low_water }
 
 fn grove_facts(game: Village, plot: Plot, palms: Grove) {
   lost = game.lost_to_thirst(palms)
@@ -127,7 +122,7 @@ fn village_facts(game: Village) {
 }
 
 fn warnings(place: Oasis) -> List<Text> {
-  low = place.wells().count(((plot, shaft)) => is_low(shaft, place.aquifer.level(plot)))
+  low = place.wells().count(((plot, shaft)) => shaft.condition(place.aquifer.level(plot)) != :sound)
   short = place.groves().count(((_, palms)) => palms.is_short())
   salty = place.groves().count(((plot, _)) => place.soil(plot).salt_damage() >= noticeable_damage)
 

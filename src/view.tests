@@ -168,7 +168,8 @@ test "a well that its neighbors have dried up says so, on the map and in the sid
   var player = Player.new()
   _ = player.press("hdd" + "jp" + "kkp" + "jhdd" + "lll+++a" + "hh" + "y".repeat(15))
   screen = player.press("l")
-  expect screen.count("><") == 1 and screen.count("()") == 2
+  expect screen.count("><") == 1 and screen.count("(!") == 2 and screen.count("()") == 0
+  expect screen.contains("3 wells low or dry")
   expect has_fact(screen, "Water in it", "dry") and has_fact(screen, "Gave last week", "0 turns")
   expect has_fact(screen_after("dddd"), "Salt in a turn", "3")
 }
@@ -433,6 +434,7 @@ test "the help fits the smallest window, and takes no orders while it's open" {
   screen = player.press("?d")
   expect screen.contains("You keep this village's water")
     and screen.contains("Press Enter to play.")
+  expect screen.contains("(! is low, with less than a meter of water") and screen.contains("╰")
   expect player.press("\r").contains("80 baskets") and player.state.dialog is none
 }
 

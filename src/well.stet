@@ -13,6 +13,11 @@ pub const reach = 3
 // Water is fresh down to this height, and saltier from there to the bedrock.
 pub const brackish_level = 13 * meter
 
+// A well with less water than this in it will soon be unable to give its share.
+const low_water = meter
+
+pub type Condition = sound | low | dry
+
 pub type Share = Int where 0 <= it <= max_share
 
 pub data Well {
@@ -30,6 +35,11 @@ pub fn reaches(well: Plot, field: Plot) -> Bool {
 
 // Returns how many whole turns stand in the well when the water is at this level.
 pub fn Well.standing_turns(self, level: Height) -> Size { max(level - @bottom, 0) / turn_water }
+
+pub fn Well.condition(self, level: Height) -> Condition {
+  if @standing_turns(level) == 0 { return :dry }
+  if level - @bottom < low_water { :low } else { :sound }
+}
 
 // Returns how many turns it can give in a week that begins with the water at this level.
 pub fn Well.supply(self, level: Height) -> Size {
