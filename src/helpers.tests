@@ -1,5 +1,5 @@
 // What the tests of several modules share.
-import extra/tui { Frame, Run }
+import extra/tui { Frame, Run, Style }
 import ./grove { Grove }
 import ./land { plots }
 import ./oasis { Oasis }
@@ -25,4 +25,9 @@ pub fn drained_oasis() -> Oasis {
 pub fn cells(frame: Frame) -> List<List<Run>> {
   frame.runs().map(row => row.flat_map(run => run.text.char_list()
     .map(char => Run { text: "{char}", style: run.style })))
+}
+
+// Returns a cell as a terminal without color shows it.
+pub fn without_color(cell: Run) -> Run {
+  Run { ..cell, style: Style { ..cell.style, color: :usual, background: :usual } }
 }

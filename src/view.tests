@@ -1,6 +1,7 @@
 // A Session runs the view with no terminal.
 import ./climate { Season }
 import ./grove { Turns }
+import ./helpers
 import ./oasis { Oasis }
 import ./well { turn_water }
 
@@ -16,7 +17,11 @@ fn Player.new(size: (Int, Int) = (80, 24)) -> Player {
 // Returns the text on the screen after these keys are typed.
 fn Player.press(edit self, keys: Str) -> Text {
   @session.send_keys(keys)
-  @session.render((edit provider) => with ui.View = edit provider { show(edit @state) }).text()
+  @frame().text()
+}
+
+fn Player.frame(edit self) -> tui.Frame {
+  @session.render((edit provider) => with ui.View = edit provider { show(edit @state) })
 }
 
 fn screen_after(keys: Str) -> Text {
@@ -116,6 +121,16 @@ test "v shows the fall of the water and then the salt, in numbers" {
   salt = player.state.game.oasis.soil(land.Plot { column: 12, row: 6 }).salt
   expect salt / 100 == 11 and player.press("v").lines()[8].contains("()1111")
   expect player.press("v").count("Ψ3") == 4
+}
+
+test "two fields of 29 don't read as 2929, even without color" {
+  var player = Player.new()
+  _ = player.press("y".repeat(12) + "vv" + each("", "l", "ll"))
+  cells =
+    helpers.cells(player.frame())[2 + 6][map.gutter + 2 * 12..][..4].map(helpers.without_color)
+  expect cells.map(cell => cell.text) == ["2", "9", "2", "9"]
+  expect cells[0].style == cells[1].style and cells[2].style == cells[3].style
+  expect cells[1].style != cells[2].style
 }
 
 // Whether some line has this name and then this value.
