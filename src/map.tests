@@ -1,3 +1,4 @@
+import ./grove { Turns }
 import ./helpers
 import ./oasis { Site }
 import ./well { Well, turn_water }
@@ -133,6 +134,44 @@ test "the lenses give the fall to the nearest meter, and the salt in hundreds" {
   // A year brings 288 units.
   (years, glyph) = each((1, " 2"), (34, "97"), (35, "++"))
   expect tile_at(drawn(farmed(years), :salt), Plot { column: 5, row: 5 }).glyph == glyph
+}
+
+// Without color, a number is all in one style, which differs from that of any digit that it
+// touches. Only the cursor is reversed.
+fn check_numbers_stand_apart(place: Oasis, lens: Lens, cursor: Plot) {
+  picture = drawn(place, lens, cursor).map(row => row.map(helpers.without_color))
+  for plot in land.plots {
+    [left, right, next, ..] =
+      picture[plot.row][gutter + 2 * plot.column..] else panic("a row ends in |")
+    expect left.style == right.style and left.style.reverse == (plot == cursor)
+    if [right, next].all(cell => "0123456789+".contains(cell.text)) {
+      expect right.style != next.style
+    }
+  }
+}
+
+type Years = Int where 0 <= it <= 20
+
+test "no number runs into its neighbor, whatever was farmed and whatever stands there now" (
+  fields: [(Turns, Site); 7],
+  years: Years,
+  cursor: Plot,
+) {
+  row = land.plots.filter(plot => plot.row == spot.row - 1 and well.reaches(spot, plot))
+  var place = with_site(:well(Well { bottom: 0 }))
+  for at, (turns, _) in fields {
+    place.set_site(row[at], :grove(Grove.new().with_turns(turns)))
+  }
+
+  for week in 0..48 * years { place.pass_week(week, :spring, :usual) }
+  for at, (_, site) in fields { place.set_site(row[at], site) }
+  for lens in [Lens.fall, Lens.salt] { check_numbers_stand_apart(place, lens, cursor) }
+}
+
+test "the numbers of a deep hollow stand apart" {
+  place = helpers.drained_oasis()
+  expect place.aquifer.fall(Plot { column: each(18, 19), row: 6 }) >= 10 * meter
+  check_numbers_stand_apart(place, :fall, far_corner)
 }
 
 test "a dry pool has no water on the map" {
