@@ -30,6 +30,9 @@ and `><` is a dry one. `Ψ4` is a grove with four turns a week, `Ψ!` is one tha
 is young palms and `†` dead ones. The ground reddens as the water under it falls, and fields whiten
 with salt.
 
+In a window under 104 columns wide, the salt and fall views have no room for a gap between numbers.
+There, each plot is two characters wide, and every other column of numbers is bold and underlined.
+
 In the cutaway, the pool isn't drawn to scale. It's drawn deeper, so that its fall is easy to see.
 
 ## Limits

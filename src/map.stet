@@ -21,9 +21,19 @@ pub data Scale { width: Size, height: Size } where width >= 2 and height >= 1
 // Up to two characters, and the style of the whole plot.
 data Tile { glyph: Text, style: Style }
 
+// A grove's turns count too, and so does the ++ that stands for a number over 99.
+fn Tile.has_number(self) -> Bool { @glyph.bytes.any(byte => byte is '0'..='9' | '+') }
+
 pub fn draw(edit frame: Frame, place: Oasis, cursor: Plot, lens: Lens, scale: Scale) {
+  // Narrow plots leave no gap between numbers, so every other column of them is set off in a way
+  // that needs no color.
+  is_crowded = lens != :picture and scale.width == 2
   for plot in land.plots {
-    tile = through(lens, place, plot, tile_for(place, plot, cursor))
+    var tile = through(lens, place, plot, tile_for(place, plot, cursor))
+    if is_crowded and plot.column % 2 == 1 and tile.has_number() {
+      tile.style = Style { ..tile.style, bold: true, underline: true }
+    }
+
     style = if plot == cursor { cursor_style() } else { tile.style }
     (left, top) = (gutter + plot.column * scale.width, plot.row * scale.height)
     for row in 0..scale.height { frame.put(left, top + row, " ".repeat(scale.width), style) }

@@ -174,6 +174,16 @@ test "the numbers of a deep hollow stand apart" {
   check_numbers_stand_apart(place, :fall, far_corner)
 }
 
+test "a new grove's turns are set off from the number beside it by more than bold" {
+  var place = farmed(each(10, 35))
+  (west, field) = (Plot { column: 4, row: 4 }, Plot { column: 5, row: 4 })
+  farther = Plot { column: 3, row: 4 }
+  for plot in [farther, west] { place.set_site(plot, :grove(Grove.new())) }
+  picture = drawn(place, :salt)
+  expect [farther, west, field].map(plot => tile_at(picture, plot).style.underline)
+    == [true, false, true]
+}
+
 test "a dry pool has no water on the map" {
   expect not drawn(helpers.drained_oasis()).any(row => row.any(cell => cell.text == "≈"))
 }

@@ -133,6 +133,14 @@ test "two fields of 29 don't read as 2929, even without color" {
   expect cells[1].style != cells[2].style
 }
 
+test "the map is underlined only where numbers have no gap between them" {
+  (columns, keys) = (each(80, 103, 104), each("", "v", "vv"))
+  var player = Player.new((columns, 24))
+  _ = player.press("yyyy{keys}")
+  row = helpers.cells(player.frame())[2 + 6][..map.gutter + 2 * land.columns]
+  expect row.any(cell => cell.style.underline) == (columns < 104 and keys != "")
+}
+
 // Whether some line has this name and then this value.
 fn has_fact(screen: Str, name: Str, value: Str) -> Bool {
   screen.lines().any(line => line.contains(name) and line.trim_end().ends_with(" {value}"))
