@@ -163,6 +163,8 @@ pub fn Oasis.pass_week(edit self, week: Size, season: Season, weather: Weather) 
   for at in 0..plot_count {
     // Each plot dries by itself, and none of them touches the groundwater.
     invariant identical(@aquifer, watered.aquifer)
+
+    // The plots that are still to come are as the watering left them.
     invariant every each in at..plot_count {
       @soils[each] == watered.soils[each] and @sites[each] == watered.sites[each]
     }
@@ -377,6 +379,8 @@ pub fn Oasis.harvest(edit self) -> Harvest {
   for done, plot in plots {
     invariant harvest.baskets == plots[..done].sum(each => crop_at(old self, each))
     invariant harvest.groves_lost == plots[..done].count(each => dies_at_harvest(old self, each))
+
+    // The plots so far are harvested, and the rest are untouched.
     invariant every at in 0..done { is_harvested(old self, self, plots[at]) }
     invariant every at in done..plot_count { @sites[at] == (old @sites)[at] }
 

@@ -82,6 +82,7 @@ fn even_out_salt(edit turns: List<Turn>, salinities: [Size], requests: [Request]
   positions = List.filled_by(turns.size, at => at)
   by_well = List.filled_by(salinities.size, well => positions.filter(at => turns[at].well == well))
   loop {
+    // Trading keeps both lists true of the turns.
     invariant lists_salts(salts, turns, salinities, requests) and lists_by_well(by_well, turns)
 
     var has_traded = false

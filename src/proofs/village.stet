@@ -12,10 +12,9 @@ proof fn season_keeps_losses(before: Village, after: Village) {
     still_to_come = climate.thirst_until_harvest(after.season(), after.weather())
     prove after.weather() == before.weather()
     prove to_come - still_to_come
-        == weeks_per_season * climate.thirst(before.season(), before.weather()) by {
-      cases before.season()
-    }
+      == weeks_per_season * climate.thirst(before.season(), before.weather())
 
+    // So each grove's loss counts against the same total as before.
     prove every plot in plots { keeps_loss(before, after, plot) } by {
       if before.oasis.site(plot) is :grove(was) and after.oasis.site(plot) is :grove(now) {
         grove.loss_lasts(was, now, to_come, still_to_come)
