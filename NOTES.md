@@ -20,6 +20,12 @@ None.
 9. A grove's "Crop lost to thirst" never falls between harvests. Thirst costs it at least that much at
    the harvest, and exactly that much if it lacks nothing in the meantime.
 10. The wells marked `(!` or `><` are just those that the sidebar counts as low or dry.
+11. The outlook comes true. If I give just the orders that it assumes, and the weather is as it
+    assumes, each year turns out exactly as shown.
+12. The outlook gives away no weather. Villages that stand alike, with the same weather this year, have
+    the same outlook whatever their seeds.
+13. Looking changes nothing. The same orders give the same game whether I look at the outlook or not,
+    and I can still undo them.
 
 ## Other rules
 - A year runs from winter to a harvest at the end of autumn, and each season is twelve weeks.
@@ -62,5 +68,13 @@ None.
   hungry families leave.
 - Play ends after forty years, or early if the last family leaves. Fewer than five at the end counts
   as abandoned.
+- A grove counts as hurt by salt once that costs it 5% of its crop.
+- The outlook's deepening comes after each coming harvest, so a well that's low now waits for the next
+  one. Wells go from north to south, and then west to east. One that's at the bedrock, or that the
+  store can't pay for, is passed over that year, and those after it are still tried.
+- A switch in the outlook keeps the chosen year, or takes the last if the game would now end sooner.
+  The switches work in the list of years, and not during a visit.
+- A visit starts with my own cursor and view. They carry over from one visit to the next, and go back
+  to where they were when I leave the outlook.
 - Games aren't saved, so quitting asks first once an order has been given or a season has passed.
 - A new village takes the next seed, and 0 follows 99,999.
