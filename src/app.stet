@@ -18,6 +18,8 @@ pub type App {
   // copied for every key, and freezing these games lets the copies share them.
   before_orders: List<(Frozen<Village>, Plot)> = [],
 }
+  // The game that's played always has its seed's weather.
+  claim @game.forecast is none and every (earlier, _) in @before_orders { earlier.forecast is none }
   // Taking an order back never turns back time, puts water back or gets rid of salt.
   claim every (earlier, _) in @before_orders {
     earlier.seasons_passed == @game.seasons_passed

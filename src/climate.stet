@@ -40,6 +40,16 @@ pub fn weather(seed: Int, year: Int) -> Weather {
   }
 }
 
+const drought_years = 5
+
+// Weather that's assumed from some year on, in place of a seed's. `weather` is that year's own.
+pub data Forecast { year: Size, weather: Weather, has_drought: Bool }
+
+pub fn Forecast.weather_in(self, year: Size) -> Weather {
+  if year <= @year { return @weather }
+  if @has_drought and year - @year <= drought_years { :dry } else { :usual }
+}
+
 test "a seed decides the weather, and has years of every kind" {
   years = List.filled_by(40, at => weather(7, at + 1))
   expect years[0] == :usual and years.has(each(Weather.all))

@@ -1,5 +1,5 @@
 // A whole game: the oasis, the people who live on it, the calendar and the record.
-import ./climate { Season, Weather, weeks_per_season }
+import ./climate { Forecast, Season, Weather, weeks_per_season }
 import ./economy
 import ./grove { Grove, Turns }
 import ./land { Plot, plots }
@@ -38,6 +38,8 @@ pub data Entry {
 
 pub type Village {
   pub readonly seed: Int,
+  // A village in the outlook takes its weather from this, and not from a seed.
+  pub readonly forecast: Forecast? = none,
   pub readonly oasis: Oasis,
   pub readonly store: Size = 80,
   pub readonly families: Size = 10,
@@ -63,7 +65,19 @@ pub fn Village.year(self) -> Size { @seasons_passed / 4 + 1 }
 // The season that's about to pass. A year runs from winter to the harvest at the end of autumn.
 pub fn Village.season(self) -> Season { Season.all[@seasons_passed % 4] }
 
-pub fn Village.weather(self) -> Weather { climate.weather(@seed, @year()) }
+pub fn Village.weather(self) -> Weather {
+  match @forecast {
+    some(assumed) => assumed.weather_in(@year())
+    none => climate.weather(@seed, @year())
+  }
+}
+
+// Returns the village as it stands, but with assumed weather after this year. Its seed is left
+// behind, so that nothing that's worked out from it can give the real weather away.
+pub fn Village.with_forecast(self, has_drought: Bool) -> Village {
+  forecast = Forecast { year: @year(), weather: @weather(), has_drought }
+  Village { ..self, seed: 0, forecast }
+}
 
 pub fn Village.is_over(self) -> Bool {
   // Play ends after forty years, or early if the last family leaves.
@@ -131,6 +145,7 @@ pub fn Village.pass_season(edit self) {
   } else {
     @seasons_passed == old @seasons_passed + 1
       and @seed == old @seed
+      and @forecast == old @forecast
       and Oasis.pass_week.calls.size == 12
   }
 
@@ -138,7 +153,10 @@ pub fn Village.pass_season(edit self) {
   claim before Oasis.pass_week(_, week, season, weather) {
     week == 12 * old @seasons_passed + Oasis.pass_week.calls.size
       and Int(season) == week / 12 % 4
-      and weather == climate.weather(old @seed, week / 48 + 1)
+      and weather == match old @forecast {
+        some(assumed) => assumed.weather_in(week / 48 + 1)
+        none => climate.weather(old @seed, week / 48 + 1)
+      }
   }
 
   // The year is reckoned once, after the last week of autumn. Until then nobody eats or leaves.

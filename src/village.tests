@@ -124,6 +124,18 @@ test "each year's weather reaches the hills and the fields" {
   expect losses[0] == 12 * (48 + 96 + 144 + 96) and losses[1] == 12 * (55 + 110 + 165 + 110)
 }
 
+test "a forecast keeps this year's weather, and then has usual years or five dry ones" {
+  (has_drought, next) = each((false, Weather.usual), (true, Weather.dry))
+  var village = Village.new(1)
+  village.pass_years(6)
+  for _ in 0..each(0, 3) { village.pass_season() }
+
+  var future = village.with_forecast(has_drought)
+  future.pass_years(8)
+  expect future.record[6..].map(entry => entry.weather)
+    == [:wet, next, next, next, next, next, :usual, :usual]
+}
+
 type Near = Int where 0 <= it < 5
 type Step = give(Order, Near, Near) | all_turns(Turns) | wait
 

@@ -3,6 +3,7 @@ part of village
 
 proof fn season_keeps_losses(before: Village, after: Village) {
   require after.seasons_passed == before.seasons_passed + 1, after.seed == before.seed
+  require after.forecast == before.forecast
   claim if before.season() != :autumn and have_thirsted(before, after.oasis, weeks_per_season) {
     every plot in plots { keeps_loss(before, after, plot) }
   }
