@@ -9,6 +9,9 @@ import ./well { Well, salt_in_turn, turn_water }
 
 part proofs/oasis
 
+// Salt is worth a warning once it costs a grove about a basket.
+const noticeable_damage = 5
+
 // What stands on a plot.
 pub type Site = bare | well(Well) | grove(Grove) | dead_palms
 
@@ -63,6 +66,15 @@ pub fn Oasis.groves(self) -> List<(Plot, Grove)> {
   )
   proof land.plots_are_in_order()
   plots.filter_map(plot => if @site(plot) is :grove(found) { (plot, found) } else { none })
+}
+
+// These go from north to south, and then west to east.
+pub fn Oasis.low_or_dry_wells(self) -> List<(Plot, Well)> {
+  @wells().filter(((plot, shaft)) => shaft.condition(@aquifer.level(plot)) != :sound)
+}
+
+pub fn Oasis.groves_hurt_by_salt(self) -> Size {
+  @groves().count(((plot, _)) => @soil(plot).salt_damage() >= noticeable_damage)
 }
 
 pub fn Oasis.pass_week(edit self, week: Size, season: Season, weather: Weather) {

@@ -12,9 +12,6 @@ import ./words
 
 pub const width = 28
 
-// Salt is worth a warning once it costs a grove about a basket.
-const noticeable_damage = 5
-
 pub fn show(game: Village, cursor: Plot) {
   // A fixed height keeps the rest from jumping as the cursor moves.
   ui.column(height: :fixed(8), () => plot_facts(game, cursor))
@@ -122,9 +119,9 @@ fn village_facts(game: Village) {
 }
 
 fn warnings(place: Oasis) -> List<Text> {
-  low = place.wells().count(((plot, shaft)) => shaft.condition(place.aquifer.level(plot)) != :sound)
+  low = place.low_or_dry_wells().size
   short = place.groves().count(((_, palms)) => palms.is_short())
-  salty = place.groves().count(((plot, _)) => place.soil(plot).salt_damage() >= noticeable_damage)
+  salty = place.groves_hurt_by_salt()
 
   var lines = List<Text>()
   if low > 0 { lines.push("! {low.with_noun("well", "wells")} low or dry") }

@@ -60,7 +60,8 @@ pub fn Village.new(seed: Int) -> Village {
   Village { seed, oasis: place }
 }
 
-pub fn Village.year(self) -> Size { @seasons_passed / 4 + 1 }
+pub fn Village.years_passed(self) -> Size { @seasons_passed / 4 }
+pub fn Village.year(self) -> Size { @years_passed() + 1 }
 
 // The season that's about to pass. A year runs from winter to the harvest at the end of autumn.
 pub fn Village.season(self) -> Season { Season.all[@seasons_passed % 4] }

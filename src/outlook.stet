@@ -1,0 +1,64 @@
+// Where a village is heading. A copy of it is played to the end, by the game's own rules.
+import ./verdict { goal_pool_percent }
+import ./village { Village }
+
+// The two switches. With both off, later years are usual and no more orders are given.
+pub data Assumptions { has_drought: Bool = false, deepens: Bool = false }
+
+pub type Outlook {
+  // The village just after each coming harvest, before any deepening.
+  pub readonly harvests: List<Village>,
+} where harvests.size > 0
+
+pub table Warning | title: Str {
+  low_well        | "Well low or dry"
+  salt            | "Salt hurts"
+  palms_die       | "Palms die"
+  small_pool      | "Pool under 40%"
+}
+
+pub fn Outlook.new(game: Village, assumed: Assumptions) -> Outlook {
+  require not game.is_over()
+
+  play_out(game.with_forecast(assumed.has_drought), assumed.deepens)
+}
+
+fn play_out(start: Village, deepens: Bool) -> Outlook {
+  var future = start, harvests = List<Village>()
+  while not future.is_over() {
+    future.pass_season()
+    if future.season() == :winter {
+      harvests.push(future)
+      if deepens { deepen_low_wells(edit future) }
+    }
+  }
+
+  Outlook { harvests }
+}
+
+fn deepen_low_wells(edit future: Village) {
+  for (plot, shaft) in future.oasis.low_or_dry_wells() {
+    if shaft.share == 0 { continue }
+
+    // A well that's at the bedrock, or that the store can't pay for, is passed over.
+    _ = future.order(plot, :dig) catch _ { continue }
+  }
+}
+
+// The village as it would be when the game ends.
+pub fn Outlook.ending(self) -> read Village { @harvests[@harvests.size - 1] }
+
+// Returns the year of the first coming harvest at which a warning is true, if there is one.
+pub fn Outlook.first_year(self, warning: Warning) -> Size? {
+  future = try @harvests.first_where(each => warning.is_true_of(each))
+  future.years_passed()
+}
+
+fn Warning.is_true_of(self, future: Village) -> Bool {
+  match self {
+    :low_well => not future.oasis.low_or_dry_wells().is_empty()
+    :salt => future.oasis.groves_hurt_by_salt() > 0
+    :palms_die => future.record.last() is some(entry) and entry.groves_lost > 0
+    :small_pool => future.oasis.aquifer.pool_percent() < goal_pool_percent
+  }
+}

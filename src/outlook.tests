@@ -1,0 +1,103 @@
+import ./land { Plot }
+import ./orders { Order }
+import ./village { first_well }
+
+const plain = Assumptions {}
+const deepening = Assumptions { deepens: true }
+
+fn Village.wait(edit self, years: Int) {
+  for _ in 0..4 * years { @pass_season() }
+}
+
+fn Village.give(edit self, plot: Plot, order: Order, times: Int = 1) {
+  for _ in 0..times { _ = @order(plot, order) }
+}
+
+// Six turns a grove leave the first well low within a few years.
+fn thirsty_village() -> Village {
+  var game = Village.new(1)
+  game.set_all_turns(6)
+  game
+}
+
+fn deepened(before: Village, after: Village) -> List<Plot> {
+  changed = before.oasis.wells()
+    .filter(((plot, was)) => after.oasis.site(plot) is :well(now) and now.bottom != was.bottom)
+  changed.map(((plot, _)) => plot)
+}
+
+test "it has each coming harvest, from any season" {
+  var game = Village.new(1)
+  for _ in 0..each(0, 3, 4, 6, 159) { game.pass_season() }
+  expect Outlook(game, plain).harvests.map(future => future.seasons_passed)
+    == List.filled_by(41 - game.year(), at => Size(4 * (game.year() + at)))
+}
+
+test "a village that's left alone is warned of salt, and then of dying palms" {
+  outlook = Outlook(Village.new(1), plain)
+  expect Warning.all.map(warning => outlook.first_year(warning)) == [none, 5, 20, none]
+}
+
+test "warnings are about coming harvests, so palms that are dead already don't count" {
+  var game = Village.new(1)
+  game.give(first_well, :clear)
+  game.wait(1)
+  expect Outlook(game, plain).first_year(:palms_die) == 2
+  game.wait(1)
+  expect Outlook(game, plain).first_year(:palms_die) is none
+}
+
+test "a well that's low now is deepened only after the next harvest, and then just once" {
+  var game = thirsty_village()
+  game.wait(6)
+  expect game.oasis.low_or_dry_wells().size == 1
+
+  outlook = Outlook(game, deepening)
+  bottoms = outlook.harvests[..3].map(future => future.oasis.wells()[0].1.bottom)
+  expect bottoms.map(bottom => first_well.ground() - bottom) == [4000, 6000, 6000]
+  expect outlook.first_year(:low_well) == 7
+}
+
+// These stand round the first well, and are listed in the order in which they're to be deepened.
+const neighbors: List<Plot> = [
+  Plot { column: 11, row: 5 },
+  Plot { column: 10, row: 6 },
+  first_well,
+  Plot { column: 10, row: 7 },
+]
+
+// All four wells are low, and the store can pay to deepen three.
+fn crowded_village() -> Village {
+  var game = Village.new(1)
+  for plot in neighbors.filter(each => each != first_well) { game.give(plot, :dig) }
+  for _ in 0..3 {
+    for plot in land.plots.filter(each => each.squared_distance(first_well) <= 5) {
+      _ = game.order(plot, :plant) catch _ { continue }
+    }
+
+    game.set_all_turns(4)
+    game.wait(1)
+  }
+
+  game
+}
+
+test "wells are deepened from north to south and then west to east, while the store can pay" {
+  var game = crowded_village()
+  expect game.oasis.low_or_dry_wells().size == 4 and game.store == 29
+
+  paid_for = each(0..=3)
+  for column in paid_for..3 { game.give(Plot { column: 1 + column, row: 1 }, :plant) }
+  before = game
+  deepen_low_wells(edit game)
+  expect deepened(before, game) == neighbors[..paid_for] and game.store == 5
+}
+
+test "a well with no share isn't deepened, but one with the smallest share is" {
+  (cuts, first) = each((12, 1), (11, 0))
+  var game = crowded_village()
+  game.give(neighbors[0], :less, times: cuts)
+  before = game
+  deepen_low_wells(edit game)
+  expect deepened(before, game) == neighbors[first..first + 3]
+}
