@@ -10,17 +10,25 @@ import ./words
 // The columns on each side of the chart, for its two scales.
 const margin = 4
 
-pub fn legend() {
-  ui.styled_text([
+pub fn legend(has_coming_years: Bool = false) {
+  var runs: List<Run> = [
     Run { text: "▇", style: Style { color: paint.dates.color() } },
     Run { text: " harvest  " },
     Run { text: "●", style: Style { color: paint.ripple.color() } },
     Run { text: " pool" },
-  ])
+  ]
+  if has_coming_years {
+    runs.push(Run { text: "  ▒", style: Style { color: paint.dates.color() } })
+    runs.push(Run { text: "○", style: Style { color: paint.ripple.color() } })
+    runs.push(Run { text: " coming" })
+  }
+
+  ui.styled_text(runs)
 }
 
-// Shows the whole term if there's room, and otherwise the latest years.
-pub fn draw_chart(edit frame: Frame, entries: [Entry]) {
+// Shows the whole term if there's room, and otherwise the latest years. The last `coming` of the
+// entries haven't happened yet.
+pub fn draw_chart(edit frame: Frame, entries: [Entry], coming: Size = 0) {
   (room, rows) = (frame.columns - 2 * margin, frame.rows - 1)
   if room < 1 or rows < 1 { return }
   years = min(room, term_years)
@@ -30,8 +38,9 @@ pub fn draw_chart(edit frame: Frame, entries: [Entry]) {
 
   for at in 0..years {
     left = margin + at * bar_width
+    is_coming = first + at >= entries.size - coming
     for row in 0..rows {
-      (glyph, style) = cell(entries.get(first + at), top, rows - 1 - row, rows)
+      (glyph, style) = cell(entries.get(first + at), is_coming, top, rows - 1 - row, rows)
       frame.put(left, row, glyph.repeat(bar_width), style)
     }
 
@@ -47,12 +56,31 @@ pub fn draw_chart(edit frame: Frame, entries: [Entry]) {
 }
 
 // `height` counts rows from the bottom of the chart.
-fn cell(year: Entry?, top: Int, height: Int, rows: Int) -> (Text, Style) {
+fn cell(year: Entry?, is_coming: Bool, top: Int, height: Int, rows: Int) -> (Text, Style) {
   entry = year else return (" ", paint.dates.on(paint.sky))
   filled = ((entry.harvest * rows * 8).ceil_div(top) - height * 8).clamp(0, 8)
   pool_height = (min(entry.pool_percent, 100) * (rows - 1) + 50) / 100
-  if height != pool_height { return (eighths[filled], paint.dates.on(paint.sky)) }
+  has_pool = height == pool_height
+  if is_coming { coming_cell(filled, has_pool) } else { past_cell(filled, has_pool) }
+}
+
+fn past_cell(filled: Size, has_pool: Bool) -> (Text, Style) {
+  if not has_pool { return (eighths[filled], paint.dates.on(paint.sky)) }
   if filled >= 4 { ("●", paint.water.on(paint.dates)) } else { ("●", paint.ripple.on(paint.sky)) }
+}
+
+// A coming year has a shaded bar and a hollow dot, so that it can be told apart without color.
+fn coming_cell(filled: Size, has_pool: Bool) -> (Text, Style) {
+  faint = paint.dates.toward(paint.sky, 50)
+  if has_pool {
+    return ("○", paint.ripple.on(if filled >= 4 { faint } else { paint.sky }))
+  }
+
+  if filled == 8 {
+    ("▒", paint.dates.on(paint.sky))
+  } else {
+    (eighths[filled], faint.on(paint.sky))
+  }
 }
 
 // Shows the goal, and at the end the verdict.

@@ -12,9 +12,9 @@ fn entry(year: Size, harvest: Size, pool_percent: Size) -> Entry {
   }
 }
 
-fn chart(entries: [Entry], years: Int) -> List<Text> {
+fn chart(entries: [Entry], years: Int, coming: Size = 0) -> List<Text> {
   var frame = Frame.new((years + 2 * margin, 5))
-  draw_chart(edit frame, entries)
+  draw_chart(edit frame, entries, coming)
   frame.text().lines().map(text => Text(text.trim_end()))
 }
 
@@ -27,6 +27,18 @@ test "harvests are bars, and the pool is a line across them" {
     "  0 ███●  0%",
     "    1   5",
   ]
+}
+
+test "coming years have shaded bars and hollow dots, even with no harvest" {
+  entries = [entry(1, 25, 104), entry(2, 60, 66), entry(3, 90, 33), entry(4, 0, 0)]
+  expect chart(entries, 6, coming: 2) == [
+    "100 ● ▅   100%",
+    "     ●▒",
+    "     █○",
+    "  0 ██▒○  0%",
+    "    1   5",
+  ]
+  expect chart(entries, 3, coming: 2)[3] == "  0 █▒○0%"
 }
 
 test "a narrow chart shows the latest years" {
