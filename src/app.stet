@@ -3,6 +3,8 @@
 import ./land { Column, Plot, Row }
 import ./oasis { Site }
 import ./orders { Order }
+import ./outlook { Assumptions }
+import ./preview { Preview }
 import ./village { Village }
 import ./words
 
@@ -10,6 +12,8 @@ pub type App {
   pub readonly game: Village,
   pub readonly cursor: Plot = village.first_well,
   pub page: Page = :oasis,
+  // While the outlook is open, it covers the page.
+  pub preview: Preview? = none,
   pub dialog: Dialog? = none,
   pub readonly lens: Lens = :picture,
   // What came of the last thing that the player did.
@@ -145,6 +149,13 @@ pub fn App.pass_to_harvest(edit self) {
   @pass_season()
   while @game.season() != :winter and not @game.is_over() { @pass_season() }
 }
+
+// This does nothing once the game is over.
+pub fn App.open_outlook(edit self) {
+  if not @game.is_over() { @preview = Preview(@game, Assumptions {}) }
+}
+
+pub fn App.close_outlook(edit self) { @preview = none }
 
 // Says that an order was either refused, and cost nothing, or else can be taken back.
 spec fn is_refused_or_undoable(before: App, after: App) -> Bool {

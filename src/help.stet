@@ -15,9 +15,10 @@ const keys: List<(Text, Text)> = [
   ("+ -", "grove's turns, well's share"),
   ("r", "read the village record"),
   ("a", "give all groves these turns"),
+  ("o", "see the outlook"),
   ("x", "clear a plot"),
-  ("u", "undo an order"),
   ("? q", "this page, and quit"),
+  ("u", "undo an order"),
 ]
 
 pub fn show() {

@@ -3,7 +3,7 @@ import extra/term_ui as ui
 import extra/tui { Color, Frame, Run, Style }
 import ./cutaway { eighths }
 import ./paint
-import ./verdict { goal_families, goal_pool_percent }
+import ./verdict { Verdict, goal_families, goal_pool_percent }
 import ./village { Entry, Village, term_years }
 import ./words
 
@@ -86,20 +86,27 @@ fn coming_cell(filled: Size, has_pool: Bool) -> (Text, Style) {
 // Shows the goal, and at the end the verdict.
 pub fn standing(game: Village) {
   if verdict.of(game) is some(judged) {
-    ui.label(judged.title, style: Style {
-      color: if judged == :living { :green } else { :yellow },
-      bold: true,
-    })
-
+    verdict_title(judged)
     ui.text(judged.story)
   } else {
     ui.label("By the end of year {term_years}", style: Style { bold: true })
   }
 
   ui.label(" ")
+  goals(game)
+  ui.label("Seed {game.seed}", style: Style { dim: true })
+}
+
+pub fn verdict_title(judged: Verdict) {
+  ui.label(judged.title, style: Style {
+    color: if judged == :living { :green } else { :yellow },
+    bold: true,
+  })
+}
+
+pub fn goals(game: Village) {
   goal_line("Families", game.families, goal_families, "")
   goal_line("Pool", game.oasis.aquifer.pool_percent(), goal_pool_percent, "%")
-  ui.label("Seed {game.seed}", style: Style { dim: true })
 }
 
 fn goal_line(name: Str, value: Int, goal: Int, unit: Str) {
@@ -108,19 +115,32 @@ fn goal_line(name: Str, value: Int, goal: Int, unit: Str) {
 }
 
 pub fn year_list(entries: [Entry]) {
-  ui.label(line(["Year", "Rain", "Harvest", "Pool", "Families", "Pumped", "Salt"]), style: Style {
-    bold: true,
-    underline: true,
-  })
-
+  column_titles()
   if entries.is_empty() {
     return ui.column(height: :fill, () => ui.label(" The record begins with the first harvest."))
   }
 
-  ui.scroll_list("years", entries.size, follows_end: true, at => ui.row(gap: 2, () => {
-    ui.label(entry_line(entries[at]))
-    ui.text(words.events(entries[at]), width: :fill)
-  }))
+  ui.scroll_list("years", entries.size, follows_end: true, at => year_row(entries[at]))
+}
+
+// Returns the position of the year that's chosen now.
+pub fn year_chooser(entries: [Entry], chosen: Size) -> Size {
+  column_titles()
+  ui.list("coming years", entries.size, chosen, at => year_row(entries[at]))
+}
+
+fn column_titles() {
+  ui.label(line(["Year", "Rain", "Harvest", "Pool", "Families", "Pumped", "Salt"]), style: Style {
+    bold: true,
+    underline: true,
+  })
+}
+
+fn year_row(entry: Entry) {
+  ui.row(gap: 2, () => {
+    ui.label(entry_line(entry))
+    ui.text(words.events(entry), width: :fill)
+  })
 }
 
 fn entry_line(entry: Entry) -> Text {

@@ -22,7 +22,7 @@ pub fn heading(title: Str) {
   ui.label(title, style: Style { bold: true, underline: true })
 }
 
-fn fact(name: Str, value: Str, is_bad: Bool = false) {
+pub fn fact(name: Str, value: Str, is_bad: Bool = false) {
   ui.row(() => {
     ui.label(name, width: :fill)
     ui.label(value, style: Style { color: if is_bad { :red } else { :usual }, bold: true })

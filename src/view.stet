@@ -6,8 +6,10 @@ import ./cutaway
 import ./help
 import ./land
 import ./map { Scale }
+import ./preview { Preview }
 import ./record
 import ./sidebar
+import ./summary
 import ./village { Village }
 import ./words
 
@@ -22,6 +24,8 @@ pub fn show(edit state: App) {
       ui.text(
         "The oasis needs a window of {min_columns} by {min_rows}. Enlarge it, or press q to quit."
       )
+    } else if state.preview is not none {
+      outlook_page(edit state)
     } else {
       header(state.game)
       match state.page {
@@ -108,11 +112,12 @@ fn oasis_page(edit state: App, scale: Scale) {
   if state.game.is_over() {
     key_line("n new village, v view, r record, q quit")
   } else {
-    key_line("d dig, p plant, +/- turns, space season, y year, v view, r record, ? help")
+    key_line("d dig, p plant, +/- turns, space season, y year, v view, r record, o outlook, ? help")
     order_keys(edit state)
   }
 
   looking_keys(edit state)
+  if is_typed("o") { state.open_outlook() }
   time_keys(edit state)
 }
 
@@ -128,10 +133,40 @@ fn record_page(edit state: App) {
   })
 
   record.year_list(state.game.record)
-  next = if state.game.is_over() { "n new village" } else { "space season, y year" }
+  next = if state.game.is_over() { "n new village" } else { "space season, y year, o outlook" }
   key_line("↑↓ scroll, {next}, r map, q quit")
   if is_typed("r") or ui.is_pressed(:escape) { state.page = :oasis }
+  if is_typed("o") { state.open_outlook() }
   time_keys(edit state)
+}
+
+fn outlook_page(edit state: App) {
+  header(state.game)
+  edit preview = state.preview else return
+  ui.row(gap: 2, padding: (1, 0), () => {
+    sidebar.heading("The outlook")
+    record.legend(has_coming_years: true)
+  })
+
+  coming_years(edit preview)
+  key_line("↑↓ year, o back, ? help, q quit")
+  if is_typed("o") or ui.is_pressed(:escape) { state.close_outlook() }
+}
+
+fn coming_years(edit preview: Preview) {
+  entries = preview.outlook.ending().record
+  coming = preview.outlook.harvests.size
+  ui.row(height: :percent(45), gap: 1, () => {
+    ui.canvas((edit frame) => record.draw_chart(edit frame, entries, coming))
+    ui.column(width: :fixed(sidebar.width), () => {
+      summary.ending(preview)
+      summary.warnings(preview)
+    })
+  })
+
+  preview.choose(record.year_chooser(entries.last_items(coming), preview.chosen))
+  if is_typed("k") { preview.step(-1) }
+  if is_typed("j") { preview.step(1) }
 }
 
 fn pictures(state: App, scale: Scale) {
@@ -159,16 +194,19 @@ fn notice_line(state: App) {
   }
 }
 
-// Takes a list such as "d dig, p plant".
+// Takes a list such as "d dig, p plant". Hints are two spaces apart, or one if room is short.
 fn key_line(hints: Str) {
-  var runs = List<Run>()
-  for hint in hints.split_text(", ") {
-    (key, some(action)) = hint.cut(' ') else panic("a hint is a key and an action")
-    runs.push(Run { text: " {key}", style: Style { color: :cyan, bold: true } })
-    runs.push(Run { text: " {action} " })
-  }
+  ui.with_size(height: :fixed(1), (columns, _) => {
+    gap = if hints.char_count() + 2 <= columns { " " } else { "" }
+    var runs = List<Run>()
+    for hint in hints.split_text(", ") {
+      (key, some(action)) = hint.cut(' ') else panic("a hint is a key and an action")
+      runs.push(Run { text: " {key}", style: Style { color: :cyan, bold: true } })
+      runs.push(Run { text: " {action}{gap}" })
+    }
 
-  ui.styled_text(runs, wraps: false)
+    ui.styled_text(runs, wraps: false)
+  })
 }
 
 fn looking_keys(edit state: App) {

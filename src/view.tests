@@ -7,6 +7,8 @@ import ./well { turn_water }
 
 const left = "\x1b[D"
 const up = "\x1b[A"
+const down = "\x1b[B"
+const escape = "\x1b"
 
 type Player { state: App, session: ui.Session }
 
@@ -479,6 +481,100 @@ test "whatever was pressed, q quits at once only if the game is untouched" (pres
   for choice in presses[..each(1..=5)] { _ = player.press("{keys[choice % keys.size]}") }
   _ = player.press("q")
   if player.session.has_quit() { expect player.state.game == Village.new(1) }
+}
+
+// Whether some line begins with these words, however they're spaced.
+fn has_line(screen: Str, start: Str) -> Bool {
+  screen.lines().any(line => "{line.words().list().join(" ")} ".starts_with("{start} "))
+}
+
+fn has_ending(screen: Str, families: Int, pool: Int) -> Bool {
+  screen.contains("Families {families}, goal 28") and screen.contains("Pool {pool}%, goal 40%")
+}
+
+fn has_warnings(screen: Str, low_well: Str, salt: Str, palms_die: Str, small_pool: Str) -> Bool {
+  has_fact(screen, "Well low or dry", low_well)
+    and has_fact(screen, "Salt hurts", salt)
+    and has_fact(screen, "Palms die", palms_die)
+    and has_fact(screen, "Pool under 40%", small_pool)
+}
+
+// Returns the year that's highlighted in the outlook's list after these keys.
+fn Player.year_after(edit self, keys: Str) -> Int? {
+  _ = @press(keys)
+  highlighted = ui.highlighted_text(@frame())
+  [_header, row] = highlighted.lines() else return none
+  (try row.words().first()).to_int()
+}
+
+test "the outlook of a new village ends in sand and salt" {
+  screen = screen_after("o")
+  expect screen.contains("The outlook") and screen.contains("Sand and salt")
+  expect has_line(screen, "1 usual 48 99% 11 576 1,152 1 family came.")
+  expect has_line(screen, "5 usual 44 95% 11 576 5,760")
+  expect has_ending(screen, 3, 99) and has_warnings(screen, "never", "year 5", "year 20", "never")
+}
+
+test "seed 7 has the same outlook, and its five usual years bear it out" {
+  var player = Player { ..Player.new(), state: App.new(7) }
+  foreseen = player.press("o")
+  expect foreseen == screen_after("o")
+
+  (_, some(years)) = player.press("oyyyyyr").cut_text("Salt\n") else panic("it has no list")
+  expect years.lines()[..5].all(line => line.contains("usual") and foreseen.contains(line))
+}
+
+test "the outlook begins with this year's weather, and doesn't know the next" {
+  screen = screen_after("      o")
+  expect has_line(screen, "2 dry 36 97% 11 576 2,304") and not has_line(screen, "1 usual")
+  expect has_line(screen, "3 usual 48") and climate.weather(1, 3) == :dry
+}
+
+test "the outlook charts past and coming years differently" {
+  // The legend has one of each dot.
+  screen = screen_after("yyy o")
+  expect screen.count("●") == 1 + 3 and screen.count("○") == 1 + 37
+}
+
+test "o or Esc goes back to the page that the outlook was opened from" {
+  var player = Player.new()
+  before = player.press(each("lv+", "yyr"))
+  expect player.press("o").contains("The outlook")
+  expect player.press(each("o", escape)) == before
+}
+
+test "up and down choose a year, from the first each time" {
+  var player = Player.new()
+  expect player.year_after("yyo{up}k") == 3
+  expect player.year_after("{down}{down}j") == 6 and player.year_after("{up}k") == 4
+  expect player.year_after(each(down, "j").repeat(50)) == 40
+  expect player.year_after("oo") == 3
+}
+
+test "the help and the key lines mention the outlook, and lose nothing for it" {
+  expect screen_after("").ends_with(" y year v view r record o outlook ? help")
+  expect screen_after("r").contains("o outlook  r map  q quit")
+  expect screen_after("?").contains("o see the outlook")
+
+  var wide = Player.new((86, 24))
+  expect wide.press("").ends_with("o outlook  ? help")
+}
+
+test "? and q work in the outlook" {
+  expect screen_after("o?").contains("Press Enter to play.")
+  expect screen_after("o?" + each("\r", escape)) == screen_after("o")
+  expect screen_after("doq").contains("Leave the village?")
+  expect screen_after("doq{escape}") == screen_after("do")
+
+  var player = Player.new()
+  _ = player.press(each("oq", "doqq"))
+  expect player.session.has_quit()
+}
+
+test "o does nothing once the game is over" {
+  var player = Player.new()
+  before = player.press("y".repeat(40) + each("", "r"))
+  expect player.press("o") == before and not before.contains("outlook")
 }
 
 type Columns = Int where 0 <= it <= 200

@@ -1,0 +1,19 @@
+// The outlook while it's open, and where the player is in it.
+import ./outlook { Assumptions, Outlook }
+import ./village { Village }
+
+pub type Preview {
+  // The whole App is copied for every key, and freezing this lets the copies share it.
+  pub readonly outlook: Frozen<Outlook>,
+  // This counts from the first coming harvest.
+  pub readonly chosen: Size = 0,
+} where chosen < outlook.harvests.size
+
+pub fn Preview.new(game: Village, assumed: Assumptions) -> Preview {
+  Preview { outlook: Frozen.of(Outlook(game, assumed)) }
+}
+
+// The choice stops at the first and last coming harvests.
+pub fn Preview.choose(edit self, at: Int) { @chosen = at.clamp(0, @outlook.harvests.size - 1) }
+
+pub fn Preview.step(edit self, years: Int) { @choose(@chosen + years) }
