@@ -14,6 +14,7 @@ pub type App {
   pub page: Page = :oasis,
   // While the outlook is open, it covers the page.
   pub preview: Preview? = none,
+  pub readonly assumed: Assumptions = Assumptions {},
   pub dialog: Dialog? = none,
   pub readonly lens: Lens = :picture,
   // What came of the last thing that the player did.
@@ -152,7 +153,27 @@ pub fn App.pass_to_harvest(edit self) {
 
 // This does nothing once the game is over.
 pub fn App.open_outlook(edit self) {
-  if not @game.is_over() { @preview = Preview(@game, Assumptions {}) }
+  if not @game.is_over() { @preview = @look_ahead() }
+}
+
+fn App.look_ahead(self) -> Preview {
+  Preview(@game, @before_orders.first().map(((earlier, _)) => earlier), @assumed)
+}
+
+pub fn App.switch_drought(edit self) {
+  @assume(Assumptions { ..@assumed, has_drought: not @assumed.has_drought })
+}
+
+pub fn App.switch_deepening(edit self) {
+  @assume(Assumptions { ..@assumed, deepens: not @assumed.deepens })
+}
+
+fn App.assume(edit self, assumed: Assumptions) {
+  chosen = @preview?.chosen else return
+  @assumed = assumed
+  var changed = @look_ahead()
+  changed.choose(chosen)
+  @preview = changed
 }
 
 pub fn App.close_outlook(edit self) { @preview = none }

@@ -1,6 +1,6 @@
 // Where a village is heading. A copy of it is played to the end, by the game's own rules.
 import ./verdict { goal_pool_percent }
-import ./village { Village }
+import ./village { Entry, Village }
 
 // The two switches. With both off, later years are usual and no more orders are given.
 pub data Assumptions { has_drought: Bool = false, deepens: Bool = false }
@@ -47,6 +47,10 @@ fn deepen_low_wells(edit future: Village) {
 
 // The village as it would be when the game ends.
 pub fn Outlook.ending(self) -> read Village { @harvests[@harvests.size - 1] }
+
+pub fn Outlook.last_year(self) -> Entry {
+  @ending().record.last() else panic("every harvest is recorded")
+}
 
 // Returns the year of the first coming harvest at which a warning is true, if there is one.
 pub fn Outlook.first_year(self, warning: Warning) -> Size? {

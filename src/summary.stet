@@ -1,14 +1,50 @@
 // What the outlook says in words.
-import ./outlook { Warning }
+import extra/term_ui as ui
+import extra/tui { Style }
+import ./climate { Weather }
+import ./outlook { Assumptions, Warning }
 import ./preview { Preview }
 import ./record
 import ./sidebar
 import ./verdict
+import ./words
+
+pub fn assumptions(assumed: Assumptions, this_year: Weather) {
+  later = if assumed.has_drought {
+    "the next five are dry, the rest usual"
+  } else {
+    "and later years are usual"
+  }
+
+  orders = if assumed.deepens {
+    "You only deepen low or dry wells, once after each harvest."
+  } else {
+    "You give no more orders."
+  }
+
+  assumption("Drought", assumed.has_drought, "This year stays {this_year.title}, {later}.")
+  assumption("Deepening", assumed.deepens, orders)
+}
+
+fn assumption(switch: Str, is_on: Bool, meaning: Str) {
+  ui.row(() => {
+    ui.label(" {setting(switch, is_on)}", style: Style { bold: true }, width: :fixed(16))
+    ui.label(meaning)
+  })
+}
+
+fn setting(switch: Str, is_on: Bool) -> Text {
+  if is_on { "{switch} on" } else { "{switch} off" }
+}
 
 pub fn ending(preview: Preview) {
   future = preview.outlook.ending()
   record.verdict_title(verdict.of(future) else panic("an outlook runs to the end of the game"))
   record.goals(future)
+
+  entry = preview.without_orders else return
+  ui.label("Without this season's orders", style: Style { bold: true })
+  ui.label("  {words.families(entry.families)}, pool {entry.pool_percent}%")
 }
 
 pub fn warnings(preview: Preview) {

@@ -148,8 +148,11 @@ fn outlook_page(edit state: App) {
     record.legend(has_coming_years: true)
   })
 
+  summary.assumptions(state.assumed, state.game.weather())
   coming_years(edit preview)
-  key_line("↑↓ year, o back, ? help, q quit")
+  key_line("↑↓ year, w drought, d deepening, o back, ? help, q quit")
+  if is_typed("w") { state.switch_drought() }
+  if is_typed("d") { state.switch_deepening() }
   if is_typed("o") or ui.is_pressed(:escape) { state.close_outlook() }
 }
 

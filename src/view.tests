@@ -3,6 +3,7 @@ import ./climate { Season }
 import ./grove { Turns }
 import ./helpers
 import ./oasis { Oasis }
+import ./outlook { Assumptions, Outlook }
 import ./well { turn_water }
 
 const left = "\x1b[D"
@@ -520,8 +521,7 @@ test "seed 7 has the same outlook, and its five usual years bear it out" {
   foreseen = player.press("o")
   expect foreseen == screen_after("o")
 
-  (_, some(years)) = player.press("oyyyyyr").cut_text("Salt\n") else panic("it has no list")
-  expect years.lines()[..5].all(line => line.contains("usual") and foreseen.contains(line))
+  expect listed_years(player.press("oyyyyyr")) == listed_years(foreseen)[..5]
 }
 
 test "the outlook begins with this year's weather, and doesn't know the next" {
@@ -575,6 +575,101 @@ test "o does nothing once the game is over" {
   var player = Player.new()
   before = player.press("y".repeat(40) + each("", "r"))
   expect player.press("o") == before and not before.contains("outlook")
+}
+
+test "four turns a grove end in a quiet pool, which is set against giving no orders" {
+  var player = Player.new()
+  screen = player.press("l+ao")
+  expect screen.contains("A quiet pool") and has_ending(screen, 10, 85)
+  expect screen.contains("Without this season's orders")
+    and screen.contains(" 3 families, pool 99%")
+  expect has_warnings(screen, "never", "never", "never", "never")
+
+  game = player.state.game
+  for key in " ypxu+-=_arnv[]".chars {
+    expect player.press("{key}") == screen and player.state.game == game
+  }
+
+  expect player.press("ouuo") == screen_after("o") and not player.press("").contains("Without")
+}
+
+test "the comparison keeps earlier seasons' orders, and has the same assumptions" {
+  expect not screen_after("l+a o").contains("Without")
+
+  // Deepening ends this farm with 21 families, and it otherwise has 10.
+  expect screen_after("{make_thirsty_farm}ylxod").contains(" 21 families, pool 51%")
+  expect screen_after("{make_thirsty_farm}ylxodd").contains(" 10 families, pool 81%")
+
+  var player = Player.new()
+  _ = player.press("y".repeat(35))
+  last = Outlook(player.state.game, Assumptions { has_drought: true }).last_year()
+  comparison = "{words.families(last.families)}, pool {last.pool_percent}%"
+  expect not player.press("xo").contains(comparison) and player.press("w").contains(comparison)
+}
+
+test "w makes the five years after this one dry, and is remembered" {
+  var player = Player.new()
+  screen = player.press("ow")
+  for year in 2..=6 { expect has_line(screen, "{year} dry") }
+  expect has_line(screen, "1 usual") and has_line(screen, "6 dry 32 88% 9 576 6,912")
+  expect has_line(screen, "7 usual 40 86% 9 576 8,064")
+  expect player.press("oo") == screen and player.press("w") == screen_after("o")
+
+  later = screen_after("      ow")
+  expect has_line(later, "7 dry 32 86%") and has_line(later, "8 usual")
+}
+
+test "the outlook says what it assumes" {
+  (keys, weather, orders) = each(
+    ("o", "off This year stays usual, and later years are usual.", "off You give no more orders."),
+    ("ow", "on This year stays usual, the next five are dry, the rest usual.", "off"),
+    (
+      "yod",
+      "off This year stays dry,",
+      "on You only deepen low or dry wells, once after each harvest.",
+    ),
+  )
+  screen = screen_after(keys)
+  expect has_line(screen, "Drought {weather}") and has_line(screen, "Deepening {orders}")
+}
+
+// This makes the eastern farm, and gives every grove six turns.
+const make_thirsty_farm = "llllllllldkplpjpjphphp+++ahhhhhhhhk"
+
+test "a thirsty farm is warned of a low well, salt and dying palms" {
+  screen = screen_after("{make_thirsty_farm}o")
+  expect has_warnings(screen, "year 2", "year 6", "year 23", "never") and has_ending(screen, 10, 81)
+}
+
+test "d saves that farm by deepening, at the pool's expense, and digs nothing in the game" {
+  var player = Player.new()
+  before = player.press(make_thirsty_farm)
+  screen = player.press("od")
+  expect has_warnings(screen, "year 2", "never", "never", "never") and has_ending(screen, 21, 51)
+  expect player.press("o") == before and player.press("o") == screen
+}
+
+test "a switch keeps the year that was chosen" {
+  var player = Player.new()
+  expect player.year_after("o" + "j".repeat(20) + each("w", "d")) == 21
+}
+
+test "the last year's outlook comes true, and a new village starts with the switches off" {
+  var player = Player.new()
+  screen = player.press("y".repeat(39) + "o")
+  years = listed_years(screen)
+  expect years.size == 1 and has_line(years[0], "40")
+  expect listed_years(player.press(each("w", "wd"))) == years
+
+  ended = player.press("oy")
+  expect listed_years(ended).last() == years[0] and player.press("o") == ended
+  expect has_line(player.press("no"), "Drought off") and has_line(player.press(""), "Deepening off")
+}
+
+// Returns the rows of the record's or the outlook's list that are in view.
+fn listed_years(screen: Str) -> List<Text> {
+  rows = screen.lines().filter(line => line.words().get(1) is some("wet" | "usual" | "dry"))
+  rows.map(row => Text(row.trim_suffix("┃").trim_end()))
 }
 
 type Columns = Int where 0 <= it <= 200
