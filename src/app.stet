@@ -58,12 +58,16 @@ pub fn App.is_midgame(self) -> Bool {
 
 // The cursor stops at the edge of the map.
 pub fn App.move_cursor(edit self, east: Int, south: Int) {
-  column = Column.of(@cursor.column + east) else return
-  row = Row.of(@cursor.row + south) else return
-  @cursor = Plot { column, row }
+  edit cursor = if edit @preview is some(visit) { visit.cursor } else { @cursor }
+  column = Column.of(cursor.column + east) else return
+  row = Row.of(cursor.row + south) else return
+  cursor = Plot { column, row }
 }
 
-pub fn App.next_lens(edit self) { @lens = Lens.all[(Int(@lens) + 1) % Lens.all.size] }
+pub fn App.next_lens(edit self) {
+  edit lens = if edit @preview is some(visit) { visit.lens } else { @lens }
+  lens = Lens.all[(Int(lens) + 1) % Lens.all.size]
+}
 
 pub fn App.order(edit self, order: Order) {
   claim is_refused_or_undoable(old self, self)
@@ -153,11 +157,11 @@ pub fn App.pass_to_harvest(edit self) {
 
 // This does nothing once the game is over.
 pub fn App.open_outlook(edit self) {
-  if not @game.is_over() { @preview = @look_ahead() }
+  if not @game.is_over() { @preview = @look_ahead(@cursor, @lens) }
 }
 
-fn App.look_ahead(self) -> Preview {
-  Preview(@game, @before_orders.first().map(((earlier, _)) => earlier), @assumed)
+fn App.look_ahead(self, cursor: Plot, lens: Lens) -> Preview {
+  Preview(@game, @before_orders.first().map(((earlier, _)) => earlier), @assumed, cursor, lens)
 }
 
 pub fn App.switch_drought(edit self) {
@@ -169,10 +173,10 @@ pub fn App.switch_deepening(edit self) {
 }
 
 fn App.assume(edit self, assumed: Assumptions) {
-  chosen = @preview?.chosen else return
+  shown = @preview else return
   @assumed = assumed
-  var changed = @look_ahead()
-  changed.choose(chosen)
+  var changed = @look_ahead(shown.cursor, shown.lens)
+  changed.choose(shown.chosen)
   @preview = changed
 }
 

@@ -33,6 +33,16 @@ fn assumption(switch: Str, is_on: Bool, meaning: Str) {
   })
 }
 
+// Stands in for the assumptions during a visit, where there's only room for one line.
+pub fn reminder(assumed: Assumptions) {
+  (drought, deepening) =
+    (setting("drought", assumed.has_drought), setting("deepening", assumed.deepens))
+  ui.label(
+    " This hasn't happened yet. It's the outlook with {drought} and {deepening}.",
+    style: Style { color: :yellow, bold: true },
+  )
+}
+
 fn setting(switch: Str, is_on: Bool) -> Text {
   if is_on { "{switch} on" } else { "{switch} off" }
 }

@@ -1,11 +1,13 @@
 // How the screen is laid out, and what each key does.
 import extra/term_ui as ui
 import extra/tui { Run, Style }
-import ./app { App }
+import ./app { App, Lens }
 import ./cutaway
 import ./help
-import ./land
+import ./land { Plot }
 import ./map { Scale }
+import ./oasis { Oasis }
+import ./outlook { Assumptions }
 import ./preview { Preview }
 import ./record
 import ./sidebar
@@ -25,7 +27,7 @@ pub fn show(edit state: App) {
         "The oasis needs a window of {min_columns} by {min_rows}. Enlarge it, or press q to quit."
       )
     } else if state.preview is not none {
-      outlook_page(edit state)
+      outlook_page(edit state, scale_for(columns, rows))
     } else {
       header(state.game)
       match state.page {
@@ -86,8 +88,12 @@ fn header(game: Village) {
     "{game.season().title}, year {game.year()} of {village.term_years} ({game.weather().title})"
   }
 
+  title_bar(date, game)
+}
+
+fn title_bar(title: Str, game: Village) {
   ui.row(padding: (1, 0), style: Style { reverse: true, bold: true }, () => {
-    ui.label(date, width: :fill)
+    ui.label(title, width: :fill)
     ui.label(
       "{words.families(game.families)}   {words.baskets(game.store)}   pool {game.oasis.aquifer.pool_percent()}%"
     )
@@ -95,19 +101,7 @@ fn header(game: Village) {
 }
 
 fn oasis_page(edit state: App, scale: Scale) {
-  ui.row(height: :fill, gap: 1, () => {
-    pictures(state, scale)
-    ui.column(width: :fixed(sidebar.width), () => {
-      sidebar.show(state.game, state.cursor)
-      ui.spacer()
-      record.legend()
-      ui.canvas(
-        height: :fixed(6 * scale.height),
-        (edit frame) => record.draw_chart(edit frame, state.game.record),
-      )
-    })
-  })
-
+  scene(state.game, state.cursor, state.lens, scale)
   notice_line(state)
   if state.game.is_over() {
     key_line("n new village, v view, r record, q quit")
@@ -117,6 +111,7 @@ fn oasis_page(edit state: App, scale: Scale) {
   }
 
   looking_keys(edit state)
+  if is_typed("r") { state.page = :record }
   if is_typed("o") { state.open_outlook() }
   time_keys(edit state)
 }
@@ -140,20 +135,32 @@ fn record_page(edit state: App) {
   time_keys(edit state)
 }
 
-fn outlook_page(edit state: App) {
-  header(state.game)
+fn outlook_page(edit state: App, scale: Scale) {
   edit preview = state.preview else return
+  if preview.is_visiting {
+    visit(edit preview, state.assumed, scale)
+    looking_keys(edit state)
+  } else {
+    overview(edit preview, state.game, state.assumed)
+    if is_typed("w") { state.switch_drought() }
+    if is_typed("d") { state.switch_deepening() }
+    if ui.is_pressed(:escape) { state.close_outlook() }
+  }
+
+  if is_typed("o") { state.close_outlook() }
+}
+
+fn overview(edit preview: Preview, game: Village, assumed: Assumptions) {
+  header(game)
   ui.row(gap: 2, padding: (1, 0), () => {
     sidebar.heading("The outlook")
     record.legend(has_coming_years: true)
   })
 
-  summary.assumptions(state.assumed, state.game.weather())
+  summary.assumptions(assumed, game.weather())
   coming_years(edit preview)
-  key_line("↑↓ year, w drought, d deepening, o back, ? help, q quit")
-  if is_typed("w") { state.switch_drought() }
-  if is_typed("d") { state.switch_deepening() }
-  if is_typed("o") or ui.is_pressed(:escape) { state.close_outlook() }
+  key_line("↑↓ year, Enter visit, w drought, d deepening, o back, ? help, q quit")
+  if ui.is_pressed(:enter) { preview.is_visiting = true }
 }
 
 fn coming_years(edit preview: Preview) {
@@ -172,16 +179,42 @@ fn coming_years(edit preview: Preview) {
   if is_typed("j") { preview.step(1) }
 }
 
-fn pictures(state: App, scale: Scale) {
-  place = state.game.oasis
+fn visit(edit preview: Preview, assumed: Assumptions, scale: Scale) {
+  future = preview.future()
+  title_bar("The outlook: end of year {future.years_passed()}", future)
+  scene(future, preview.cursor, preview.lens, scale, coming: preview.chosen + 1)
+  summary.reminder(assumed)
+  key_line("[ earlier, ] later, v view, Esc list, o leave outlook, ? help, q quit")
+  if is_typed("[") { preview.step(-1) }
+  if is_typed("]") { preview.step(1) }
+  if ui.is_pressed(:escape) { preview.is_visiting = false }
+}
+
+// The map, the cutaway and the sidebar. The last `coming` years of the record haven't happened yet.
+fn scene(game: Village, cursor: Plot, lens: Lens, scale: Scale, coming: Size = 0) {
+  ui.row(height: :fill, gap: 1, () => {
+    pictures(game.oasis, cursor, lens, scale)
+    ui.column(width: :fixed(sidebar.width), () => {
+      sidebar.show(game, cursor)
+      ui.spacer()
+      record.legend(has_coming_years: coming > 0)
+      ui.canvas(
+        height: :fixed(6 * scale.height),
+        (edit frame) => record.draw_chart(edit frame, game.record, coming),
+      )
+    })
+  })
+}
+
+fn pictures(place: Oasis, cursor: Plot, lens: Lens, scale: Scale) {
   ui.column(width: :fixed(map.gutter + land.columns * scale.width), height: :fill, () => {
-    caption(map.legend(state.lens))
+    caption(map.legend(lens))
     ui.canvas(
       height: :fixed(land.rows * scale.height),
-      (edit frame) => map.draw(edit frame, place, state.cursor, state.lens, scale),
+      (edit frame) => map.draw(edit frame, place, cursor, lens, scale),
     )
     caption(cutaway.legend())
-    ui.canvas((edit frame) => cutaway.draw(edit frame, place, state.cursor.row, scale.width))
+    ui.canvas((edit frame) => cutaway.draw(edit frame, place, cursor.row, scale.width))
   })
 }
 
@@ -218,7 +251,6 @@ fn looking_keys(edit state: App) {
   if ui.is_pressed(:up) or is_typed("k") { state.move_cursor(0, -1) }
   if ui.is_pressed(:down) or is_typed("j") { state.move_cursor(0, 1) }
   if is_typed("v") { state.next_lens() }
-  if is_typed("r") { state.page = :record }
 }
 
 fn order_keys(edit state: App) {
