@@ -15,6 +15,8 @@ pub type App {
   // While the outlook is open, it covers the page.
   pub preview: Preview? = none,
   pub readonly assumed: Assumptions = Assumptions {},
+  // The first row that was in view, if the outlook covered the record while that was scrolled back.
+  pub record_top: Size? = none,
   pub dialog: Dialog? = none,
   pub readonly lens: Lens = :picture,
   // What came of the last thing that the player did.

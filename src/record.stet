@@ -123,6 +123,18 @@ pub fn year_list(entries: [Entry]) {
   ui.scroll_list("years", entries.size, follows_end: true, at => year_row(entries[at]))
 }
 
+// Returns the first row in view, or none if the list is following the latest year.
+pub fn scrolled_top(entries: [Entry]) -> Size? {
+  (first, end) = ui.visible_items("years")
+  if end < entries.size { first } else { none }
+}
+
+// A list forgets its place while it's hidden, and can't be scrolled until it has been drawn again.
+pub fn scroll_back(edit top: Size?) {
+  (_, end) = ui.visible_items("years")
+  if end > 0 and top.take() is some(first) { ui.scroll_to("years", first) }
+}
+
 // Returns the position of the year that's chosen now.
 pub fn year_chooser(entries: [Entry], chosen: Size) -> Size {
   column_titles()

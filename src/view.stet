@@ -127,11 +127,16 @@ fn record_page(edit state: App) {
     ui.column(width: :fixed(sidebar.width), () => record.standing(state.game))
   })
 
+  record.scroll_back(edit state.record_top)
   record.year_list(state.game.record)
   next = if state.game.is_over() { "n new village" } else { "space season, y year, o outlook" }
   key_line("↑↓ scroll, {next}, r map, q quit")
   if is_typed("r") or ui.is_pressed(:escape) { state.page = :oasis }
-  if is_typed("o") { state.open_outlook() }
+  if not state.game.is_over() and is_typed("o") {
+    state.record_top = record.scrolled_top(state.game.record)
+    state.open_outlook()
+  }
+
   time_keys(edit state)
 }
 

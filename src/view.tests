@@ -542,6 +542,17 @@ test "o or Esc goes back to the page that the outlook was opened from" {
   expect player.press(each("o", escape)) == before
 }
 
+test "the record is still scrolled to the same year after a look, or still follows the latest" {
+  var player = Player.new()
+  _ = player.press("r" + "y".repeat(30))
+  _ = player.press("oo")
+  expect has_line(player.press("y"), "31")
+
+  before = player.press(up.repeat(each(1, 12, 30)))
+  _ = player.press("o")
+  expect player.press(each("o", escape)) == before and not has_line(before, "31")
+}
+
 test "up and down choose a year, from the first each time" {
   var player = Player.new()
   expect player.year_after("yyo{up}k") == 3
