@@ -1,3 +1,5 @@
+import ./climate
+import ./grove { Turns }
 import ./land { Plot }
 import ./orders { Order }
 import ./village { first_well }
@@ -100,4 +102,88 @@ test "a well with no share isn't deepened, but one with the smallest share is" {
   before = game
   deepen_low_wells(edit game)
   expect deepened(before, game) == neighbors[first..first + 3]
+}
+
+type Near = Int where 0 <= it < 4
+type Step = give(Order, Near, Near) | all_turns(Turns) | wait
+
+fn Village.follow(edit self, step: Step) {
+  match step {
+    :give(order, east, south) => {
+      @give(Plot { column: 10 + east, row: 4 + south }, order) catch _ {}
+    }
+    :all_turns(turns) => @set_all_turns(turns)
+    :wait => @pass_season()
+  }
+}
+
+fn stand_alike(one: Village, other: Village) -> Bool {
+  one.oasis == other.oasis
+    and (one.store, one.families, one.seasons_passed)
+      == (other.store, other.families, other.seasons_passed)
+    and one.record == other.record
+}
+
+// This is what a player would do, and shares no code with the outlook's own deepening.
+fn Village.deepen_by_hand(edit self) {
+  for row in 0..land.rows {
+    for column in 0..land.columns {
+      plot = Plot { column, row }
+      :well(shaft) = @oasis.site(plot) else continue
+      if shaft.share > 0 and @oasis.aquifer.level(plot) - shaft.bottom < 1000 {
+        @give(plot, :dig) catch _ { continue }
+      }
+    }
+  }
+}
+
+// Returns the first seed whose weather begins with these years.
+fn seed_with(years: [climate.Weather]) -> Int {
+  var seed = 0, matched = 0
+  while matched < years.size {
+    if climate.weather(seed, matched + 1) == years[matched] {
+      matched += 1
+    } else {
+      (seed, matched) = (seed + 1, 0)
+    }
+  }
+
+  seed
+}
+
+test "the outlook comes true in a real game, for as long as the weather is as it assumes" (
+  this_year: climate.Weather,
+  assumed: Assumptions,
+  steps: List<Step>,
+) {
+  next: climate.Weather = if assumed.has_drought { :dry } else { :usual }
+  weather = [:usual, this_year, next, next, next, next, next, :usual, :usual, :usual]
+  var game = Village.new(seed_with(weather))
+  game.set_all_turns(6)
+  game.wait(1)
+  for step in steps {
+    if step != :wait or game.season() != :autumn { game.follow(step) }
+  }
+
+  outlook = Outlook(game, assumed)
+  for foreseen in outlook.harvests[..9] {
+    for _ in Int(game.season())..4 { game.pass_season() }
+    expect stand_alike(game, foreseen)
+    if assumed.deepens { game.deepen_by_hand() }
+  }
+}
+
+test "seeds that have had the same weather so far have the same outlook" (
+  assumed: Assumptions,
+  steps: List<Step>,
+) {
+  var one = Village.new(seed_with([:usual, :dry, :dry, :wet]))
+  var other = Village.new(seed_with([:usual, :dry, :wet, :dry]))
+  for step in steps {
+    if step == :wait and one.seasons_passed == 7 { continue }
+    one.follow(step)
+    other.follow(step)
+  }
+
+  expect Outlook(one, assumed) == Outlook(other, assumed)
 }

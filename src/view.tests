@@ -760,6 +760,21 @@ test "a visit's chart tells past from coming years too" {
   expect screen.count("●") == 1 + 2 and screen.count("○") == 1 + 3
 }
 
+test "whatever is pressed in the outlook, the game goes on as if I hadn't looked" (
+  moves: [(u8, [u8; 6]); 4],
+) {
+  (keys, outlook_keys) = ("hldpx+-auv yr".char_list(), "hjdpx+-auv yrnw[]\r\r\r".char_list())
+  var player = Player.new(), looker = Player.new()
+  for (choice, looks) in moves {
+    _ = looker.press("o" + looks.map(look => "{outlook_keys[look % outlook_keys.size]}").join(""))
+    key = keys[choice % keys.size]
+    expect looker.press("o{key}") == player.press("{key}")
+    expect looker.state.game == player.state.game
+  }
+
+  expect looker.press("uuuu") == player.press("uuuu") and looker.state.game == player.state.game
+}
+
 type Columns = Int where 0 <= it <= 200
 type Rows = Int where 0 <= it <= 60
 type KeyCount = Int where 1 <= it <= 12
@@ -768,7 +783,7 @@ test "any keys can be pressed in a window of any size" (
   size: (Columns, Rows),
   presses: List<(u8, KeyCount)>,
 ) {
-  keys = "hjkldpx+-auv yrn?\r".char_list()
+  keys = ("hjkldpx+-auv yrn?\r" + each("", "ow[]")).char_list()
   var player = Player.new(size)
   for (choice, count) in presses.first_items(20) {
     _ = player.press("{keys[choice % keys.size]}".repeat(count))
