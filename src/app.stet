@@ -159,6 +159,8 @@ pub fn App.pass_to_harvest(edit self) {
 
 // This does nothing once the game is over.
 pub fn App.open_outlook(edit self) {
+  claim has_only_looked(old self, self)
+
   if not @game.is_over() { @preview = @look_ahead(@cursor, @lens) }
 }
 
@@ -191,4 +193,10 @@ spec fn is_refused_or_undoable(before: App, after: App) -> Bool {
   } else {
     after.before_orders == before.before_orders + [(Frozen.of(before.game), before.cursor)]
   }
+}
+
+// Says that nothing has changed but the outlook and its switches. So the game, the orders that can
+// be undone, the page, the cursor and the lens are all as they were.
+pub spec fn has_only_looked(before: App, after: App) -> Bool {
+  identical(after, App { ..before, preview: after.preview, assumed: after.assumed })
 }

@@ -19,13 +19,28 @@ pub table Warning | title: Str {
 
 pub fn Outlook.new(game: Village, assumed: Assumptions) -> Outlook {
   require not game.is_over()
+  claim runs_to_the_end(game, result.harvests)
 
   play_out(game.with_forecast(assumed.has_drought), assumed.deepens)
 }
 
+pub proof fn gives_away_no_weather(one: Village, other: Village, assumed: Assumptions) {
+  require not one.is_over(), village.stand_alike(one, other), one.weather() == other.weather()
+  claim if Outlook(one, assumed) returns first {
+    if Outlook(other, assumed) returns second { identical(first, second) }
+  }
+}
+
 fn play_out(start: Village, deepens: Bool) -> Outlook {
+  proved require not start.is_over()
+  claim runs_to_the_end(start, result.harvests)
+
   var future = start, harvests = List<Village>()
   while not future.is_over() {
+    invariant has_each_harvest(start, harvests)
+    invariant future.seasons_passed / 4 == start.seasons_passed / 4 + harvests.size
+    invariant future.is_over() == (harvests.last() is some(last) and last.is_over())
+
     future.pass_season()
     if future.season() == :winter {
       harvests.push(future)
@@ -65,4 +80,15 @@ fn Warning.is_true_of(self, future: Village) -> Bool {
     :palms_die => future.record.last() is some(entry) and entry.groves_lost > 0
     :small_pool => future.oasis.aquifer.pool_percent() < goal_pool_percent
   }
+}
+
+// Says that these are the harvests of this year and the ones after it, with none left out.
+spec fn has_each_harvest(start: Village, harvests: [Village]) -> Bool {
+  every at, future in harvests {
+    future.seasons_passed == 4 * (start.seasons_passed / 4 + at + 1)
+  }
+}
+
+spec fn runs_to_the_end(start: Village, harvests: [Village]) -> Bool {
+  has_each_harvest(start, harvests) and harvests.last() is some(last) and last.is_over()
 }

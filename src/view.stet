@@ -141,6 +141,9 @@ fn record_page(edit state: App) {
 }
 
 fn outlook_page(edit state: App, scale: Scale) {
+  // Whatever key is pressed, looking changes nothing.
+  claim app.has_only_looked(old state, state)
+
   edit preview = state.preview else return
   if preview.is_visiting {
     visit(edit preview, state.assumed, scale)

@@ -76,6 +76,15 @@ pub fn Village.weather(self) -> Weather {
 // Returns the village as it stands, but with assumed weather after this year. Its seed is left
 // behind, so that nothing that's worked out from it can give the real weather away.
 pub fn Village.with_forecast(self, has_drought: Bool) -> Village {
+  claim stand_alike(result, self) and result.weather() == @weather()
+
+  // Later years are usual, but for the five after this one in a drought.
+  claim result.forecast is some(assumed) and every year: Size {
+    if year > @year() {
+      assumed.weather_in(year) == if has_drought and year <= @year() + 5 { :dry } else { :usual }
+    }
+  }
+
   forecast = Forecast { year: @year(), weather: @weather(), has_drought }
   Village { ..self, seed: 0, forecast }
 }
@@ -233,6 +242,11 @@ fn Village.close_year(edit self) {
 
   @store = after.store
   @families = after.families
+}
+
+// Says that two villages differ at most in where their weather comes from.
+pub spec fn stand_alike(one: Village, other: Village) -> Bool {
+  identical(one, Village { ..other, seed: one.seed, forecast: one.forecast })
 }
 
 spec fn has_set_turns(before: Site, after: Site, turns: Turns) -> Bool {
