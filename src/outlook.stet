@@ -52,6 +52,14 @@ fn play_out(start: Village, deepens: Bool) -> Outlook {
 }
 
 fn deepen_low_wells(edit future: Village) {
+  // It only orders what the player could, at wells that the harvest left with under a meter.
+  claim before Village.order(_, plot, order) {
+    order == :dig
+      and (old future).oasis.site(plot) is :well(shaft)
+      and shaft.share > 0
+      and (old future).oasis.aquifer.level(plot) - shaft.bottom < 1000
+  }
+
   for (plot, shaft) in future.oasis.low_or_dry_wells() {
     if shaft.share == 0 { continue }
 

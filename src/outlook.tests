@@ -68,15 +68,18 @@ const neighbors: List<Plot> = [
   Plot { column: 10, row: 7 },
 ]
 
+fn Village.plant_round_first_well(edit self) {
+  for plot in land.plots.filter(each => each.squared_distance(first_well) <= 5) {
+    _ = @order(plot, :plant) catch _ { continue }
+  }
+}
+
 // All four wells are low, and the store can pay to deepen three.
 fn crowded_village() -> Village {
   var game = Village.new(1)
   for plot in neighbors.filter(each => each != first_well) { game.give(plot, :dig) }
   for _ in 0..3 {
-    for plot in land.plots.filter(each => each.squared_distance(first_well) <= 5) {
-      _ = game.order(plot, :plant) catch _ { continue }
-    }
-
+    game.plant_round_first_well()
     game.set_all_turns(4)
     game.wait(1)
   }
@@ -102,6 +105,15 @@ test "a well with no share isn't deepened, but one with the smallest share is" {
   before = game
   deepen_low_wells(edit game)
   expect deepened(before, game) == neighbors[first..first + 3]
+}
+
+test "the pool is warned of at 39%, and not at 40%" {
+  var game = crowded_village()
+  game.plant_round_first_well()
+  game.set_all_turns(6)
+  outlook = Outlook(game, deepening)
+  expect outlook.ending().record[22..24].map(entry => entry.pool_percent) == [40, 39]
+  expect outlook.first_year(:small_pool) == 24
 }
 
 type Near = Int where 0 <= it < 4
