@@ -23,6 +23,7 @@ It needs a window of 80 by 24, and draws larger pictures in a larger one.
 | Space, `y` | Let a season pass, or go on to the harvest |
 | `v` | Show the fall of the water, or the salt, as numbers |
 | `r` | Open the village record, which charts the harvests against the pool |
+| `o` | Open the outlook, which shows where the village is heading |
 | `?`, `q`, `n` | Help, quit, and a new village once the game is over |
 
 On the map, `()` is a sound well, `(!` on purple is a low one, with less than a meter of water in it,
@@ -34,6 +35,27 @@ In a window under 104 columns wide, the salt and fall views have no room for a g
 There, each plot is two characters wide, and every other column of numbers is bold and underlined.
 
 In the cutaway, the pool isn't drawn to scale. It's drawn deeper, so that its fall is easy to see.
+
+## The outlook
+Wells and salt take decades to do their harm. `o`, on the map or the record, plays a copy of your
+village to the end of the game, with this season's orders. It charts the coming years with `▒` and `○`,
+lists them, and gives the verdict that you'd get. It names the first coming harvest at which a well is
+low or dry, salt hurts a grove, palms die, and the pool is under 40%. While you have orders that you
+could undo, it also gives the final families and pool without them, so you can see if they're worth it.
+
+It assumes that this year's weather holds, that later years are usual, and that you give no more
+orders. **The real weather will differ,** and the outlook knows nothing of it. About half of all years
+are wet or dry, so look again as they pass.
+
+| Key | In the outlook |
+|-|-|
+| up and down, or `k` `j` | Choose a year |
+| `w` | Switch a drought on or off: the five years after this one are dry |
+| `d` | Switch deepening on or off: after each harvest, every low or dry well with a share is deepened once, if the store can pay |
+| Enter | Visit the chosen year, just after its harvest and before any deepening. The cursor and `v` work there |
+| `[` `]` | Step back and on by a year, during a visit |
+| Esc | Go back from a visit to the list, or from the list to the game |
+| `o` | Go back to the game, as you left it |
 
 ## Limits
 Groundwater doesn't run off away from the pool. With no pumping and a long run of wet years, it can
@@ -88,6 +110,15 @@ stand a little above the ground.
   feed them all, and none comes unless the income would have fed it too.
 - Each year's entry in the record has its true harvest, dead groves, families, salt and pumping.
 
+**The outlook**
+- It has one year for each coming harvest, from this year's, and its last is one at which the game is
+  over. The copy that it plays stands just as the village does, and has the weather described above.
+- Villages that stand alike, with the same weather this year, have the same coming years whatever their
+  seeds. That the screen gives nothing else away is only tested.
+- No key that the outlook handles changes the game, the orders that can be undone, or your own page,
+  cursor and view. The help and the question before quitting are only tested.
+- Its deepening gives only orders to dig, at wells that have a share and under a meter of water.
+
 **Where the proofs stop.** The claims use some of the game's own definitions, so a slip in one would
 change both. These are only tested: which plots are hills, silt or pool, how high the ground is, how
 far a well reaches, each year's weather and its numbers, how much a turn is and a field holds, what
@@ -103,6 +134,10 @@ return, and don't rule out a panic or an endless loop.
   share no well with a farm change nothing in its fields.
 - How much salt drainage carries off, how many families come or leave, and the verdict.
 - When deepening, clearing and changing turns are allowed, and that no order is taken after the end.
+- That the outlook comes true. Generated villages are played for nine years, on seeds whose weather is
+  as it assumes, and each year has to match in full. The last year of a game is checked too.
+- That the outlook deepens each well that it should, once and in order, and its warnings, its
+  comparison and its speed with 60 groves and 10 wells.
 - The screens and the keys, including the map's colors, and that it marks just the wells that the
   sidebar counts as low or dry.
 - The balance. Simple keepers play whole games, in which a modest village meets the goal, a greedy one
