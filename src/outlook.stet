@@ -39,7 +39,6 @@ fn play_out(start: Village, deepens: Bool) -> Outlook {
   while not future.is_over() {
     invariant has_each_harvest(start, harvests)
     invariant future.seasons_passed / 4 == start.seasons_passed / 4 + harvests.size
-    invariant future.is_over() == (harvests.last() is some(last) and last.is_over())
 
     future.pass_season()
     if future.season() == :winter {

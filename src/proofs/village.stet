@@ -18,6 +18,7 @@ proof fn season_keeps_losses(before: Village, after: Village) {
     // So each grove's loss counts against the same total as before.
     prove every plot in plots { keeps_loss(before, after, plot) } by {
       if before.oasis.site(plot) is :grove(was) and after.oasis.site(plot) is :grove(now) {
+        // What it has missed can only have grown, and so can its loss.
         grove.loss_lasts(was, now, to_come, still_to_come)
       }
     }
@@ -29,6 +30,8 @@ proof fn autumn_pays_losses(before: Village, ripe: Oasis) {
   claim every plot in plots { pays_loss(before, ripe, plot) }
 
   to_come = climate.thirst_until_harvest(:autumn, before.weather())
+
+  // Autumn is all that remains of the year.
   prove to_come == weeks_per_season * climate.thirst(:autumn, before.weather())
   prove every plot in plots { pays_loss(before, ripe, plot) } by {
     if before.oasis.site(plot) is :grove(was) and ripe.site(plot) is :grove(now) {
