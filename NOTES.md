@@ -1,7 +1,13 @@
 # Notes
 
 ## Open questions
-None.
+The ticket for standing orders doesn't mention the outlook. It has to come true, so it carries them
+out, whichever way its deepening is switched. That leaves two choices, which keep its earlier rules:
+- Should a visit show a year after its standing orders? It shows it "before any deepening", and the
+  warnings are judged then too. So a well that's kept deep can be `(!` there, and be warned of, with
+  its price still in the store, though the game's next screen would show it deepened.
+- With deepening on, should a well that's still low after its standing order be deepened again? It
+  isn't, since each well is "deepened once".
 
 ## Rules that must always hold
 1. Groundwater only moves from a higher level to a lower one.
@@ -26,6 +32,9 @@ None.
     the same outlook whatever their seeds.
 13. Looking changes nothing. The same orders give the same game whether I look at the outlook or not,
     and I can still undo them.
+14. A standing order does just what I could have done by hand. The village fares exactly as if I'd
+    pressed `d` on those wells first thing each winter.
+15. A game with no standing orders goes as it would if there were no such thing.
 
 ## Other rules
 - A year runs from winter to a harvest at the end of autumn, and each season is twelve weeks.
@@ -69,9 +78,14 @@ None.
 - Play ends after forty years, or early if the last family leaves. Fewer than five at the end counts
   as abandoned.
 - A grove counts as hurt by salt once that costs it 5% of its crop.
-- The outlook's deepening comes after each coming harvest, so a well that's low now waits for the next
-  one. Wells go from north to south, and then west to east. One that's at the bedrock, or that the
-  store can't pay for, is passed over that year, and those after it are still tried.
+- A new well has no standing order, even on the plot of one that had. Deepening a well or changing its
+  share doesn't affect it. Any well can be given one, even at the bedrock or with a share of 0.
+- Standing orders, and the outlook's deepening, come after a harvest, once the families have eaten and
+  come or gone. So a well that's low now waits for the next one. Wells go from north to south, and
+  then west to east. One that's at the bedrock, or that the store can't pay for, is passed over that
+  year and keeps its order, and those after it are still tried.
+- Nothing is dug after the harvest that ends the game.
+- The harvest's message ends with how many wells were deepened, if any were. The record leaves that out.
 - A switch in the outlook keeps the chosen year, or takes the last if the game would now end sooner.
   The switches work in the list of years, and not during a visit.
 - A visit starts with my own cursor and view. They carry over from one visit to the next, and go back
