@@ -95,6 +95,11 @@ fn outcome(order: Order, plot: Plot, site: Site, cost: Size) -> Text {
   match site {
     :well(shaft) if order == :dig =>
       "Dug down to {words.meters(plot.ground() - shaft.bottom)}, for {cost} baskets."
+    :well(shaft) if order == :keep_deep => if shaft.is_kept_deep {
+      "This well is to be deepened after any harvest that leaves it low or dry."
+    } else {
+      "This well is no longer kept deep."
+    }
     :well(shaft) => "This well may give {words.turns(shaft.share)} a week."
     :grove(_) if order == :plant =>
       "Planted palms, for {cost} baskets. They'll bear in three years."

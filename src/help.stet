@@ -18,6 +18,7 @@ const keys: List<(Text, Text)> = [
   ("o", "see the outlook"),
   ("x", "clear a plot"),
   ("? q", "this page, and quit"),
+  ("s", "keep a well deep, or stop"),
   ("u", "undo an order"),
 ]
 

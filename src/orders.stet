@@ -13,8 +13,9 @@ const deepening = 2 * meter
 
 const share_step = 2
 
-// `more` and `less` change a grove's turns or a well's share.
-pub type Order = dig | plant | clear | more | less
+// `more` and `less` change a grove's turns or a well's share. `keep_deep` gives a well a standing
+// order, or takes that away.
+pub type Order = dig | plant | clear | more | less | keep_deep
 
 pub table Refusal | message: Str {
   in_hills        | "The hills are solid rock."
@@ -25,6 +26,7 @@ pub table Refusal | message: Str {
   nothing_to_set  | "Move to a grove or a well to change its turns."
   at_most         | "That's as many turns as it can take."
   at_least        | "It has no turns left to take away."
+  not_a_well      | "Only a well can be kept deep. Move to one first."
   too_dear        | "There aren't enough dates in the store to pay for that."
 }
 
@@ -47,7 +49,7 @@ pub fn plan(place: Oasis, plot: Plot, order: Order) -> Plan {
       :dig =>
         result.site is :well(dug) and result.cost == 4 * meters_dug(place.site(plot), plot, dug)
       :plant => result.site is :grove(_) and result.cost == 8
-      :clear | :more | :less => result.cost == 0
+      :clear | :more | :less | :keep_deep => result.cost == 0
     }
   }
 
@@ -70,6 +72,10 @@ pub fn plan(place: Oasis, plot: Plot, order: Order) -> Plan {
     :clear => if site is :bare { fail Refusal.already_bare } else { Plan { site: :bare } }
     :more => Plan { site: adjusted(site, 1) else fail Refusal.at_most }
     :less => Plan { site: adjusted(site, -1) else fail Refusal.at_least }
+    :keep_deep => {
+      :well(shaft) = site else fail Refusal.not_a_well
+      Plan { site: :well(Well { ..shaft, is_kept_deep: not shaft.is_kept_deep }) }
+    }
   }
 }
 
@@ -79,13 +85,17 @@ spec fn is_outcome(order: Order, before: Site, after: Site) -> Bool {
   match (order, before, after) {
     (:clear, _, :bare) => true
     (:plant, :bare | :dead_palms, :grove(now)) => now.weeks_old == 0 and now.turns == 3
-    (:dig, :bare | :dead_palms, :well(now)) => now.share == 24
-    (:dig, :well(was), :well(now)) =>
-      now.bottom == max(was.bottom - 2000, 0) and now.share == was.share
-    (:more | :less, :well(was), :well(now)) =>
-      now.share == was.share + 2 * step and now.bottom == was.bottom
+    (:dig, :bare | :dead_palms, :well(now)) => now.share == 24 and not now.is_kept_deep
+    (:dig, :well(was), :well(now)) => now.bottom == max(was.bottom - 2000, 0)
+      and now.share == was.share
+      and now.is_kept_deep == was.is_kept_deep
+    (:more | :less, :well(was), :well(now)) => now.share == was.share + 2 * step
+      and now.bottom == was.bottom
+      and now.is_kept_deep == was.is_kept_deep
     (:more | :less, :grove(was), :grove(now)) =>
       now.turns == was.turns + step and now == was.with_turns(now.turns)
+    (:keep_deep, :well(was), :well(now)) => now.is_kept_deep != was.is_kept_deep
+      and now == Well { ..was, is_kept_deep: now.is_kept_deep }
     else => false
   }
 }

@@ -54,3 +54,14 @@ test "turns and shares go up and down within their ranges" {
   expect plan_on(:well(Well { bottom: 0 }), :more) fails Refusal.at_most
   expect plan_on(:bare, :more) fails Refusal.nothing_to_set
 }
+
+test "any well can be given a standing order for nothing, or have it taken away" {
+  shaft = Well { bottom: each(0, 9000), share: each(0, 24), is_kept_deep: each(false, true) }
+  expect plan_on(:well(shaft), :keep_deep)
+    == Plan { site: :well(Well { ..shaft, is_kept_deep: not shaft.is_kept_deep }), cost: 0 }
+}
+
+test "nothing but a well can be kept deep" {
+  site = each(Site.bare, Site.dead_palms, Site.grove(Grove.new()))
+  expect plan_on(site, :keep_deep) fails Refusal.not_a_well
+}

@@ -67,6 +67,7 @@ fn well_facts(place: Oasis, plot: Plot, shaft: Well) {
   fact("Gave last week", words.turns(shaft.last_turns))
   fact("Salt in a turn", "{shaft.salinity()}", is_bad: shaft.bottom < well.brackish_level)
   price(place, plot, :dig, "Deepen (d)")
+  fact("Kept deep (s)", if shaft.is_kept_deep { "yes" } else { "no" })
 }
 
 fn grove_facts(game: Village, plot: Plot, palms: Grove) {

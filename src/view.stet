@@ -267,6 +267,7 @@ fn order_keys(edit state: App) {
   if is_typed("x") { state.order(:clear) }
   if is_typed("+=") { state.order(:more) }
   if is_typed("-_") { state.order(:less) }
+  if is_typed("s") { state.order(:keep_deep) }
   if is_typed("u") { state.undo() }
   if is_typed("a") { state.copy_turns() }
 }

@@ -476,7 +476,7 @@ test "q asks before it throws away the first season's orders" {
 }
 
 test "whatever was pressed, q quits at once only if the game is untouched" (presses: [u8; 5]) {
-  keys = "hldpx+-au r".char_list()
+  keys = "hldpx+-asu r".char_list()
   var player = Player.new()
   for choice in presses[..each(1..=5)] { _ = player.press("{keys[choice % keys.size]}") }
   _ = player.press("q")
@@ -596,7 +596,7 @@ test "four turns a grove end in a quiet pool, which is set against giving no ord
   expect has_warnings(screen, "never", "never", "never", "never")
 
   game = player.state.game
-  for key in " ypxu+-=_arnv[]".chars {
+  for key in " ypxsu+-=_arnv[]".chars {
     expect player.press("{key}") == screen and player.state.game == game
   }
 
@@ -747,7 +747,7 @@ test "no key gives an order, passes time or flips a switch during a visit" {
   var player = Player.new()
   screen = player.press("l+ao\r")
   game = player.state.game
-  for key in " ydpxu+-=_arnw\r".chars {
+  for key in " ydpxsu+-=_arnw\r".chars {
     expect player.press("{key}") == screen and player.state.game == game
   }
 
@@ -763,7 +763,7 @@ test "a visit's chart tells past from coming years too" {
 test "whatever is pressed in the outlook, the game goes on as if I hadn't looked" (
   moves: [(u8, [u8; 6]); 4],
 ) {
-  (keys, outlook_keys) = ("hldpx+-auv yr".char_list(), "hjdpx+-auv yrnw[]\r\r\r".char_list())
+  (keys, outlook_keys) = ("hldpx+-asuv yr".char_list(), "hjdpx+-asuv yrnw[]\r\r\r".char_list())
   var player = Player.new(), looker = Player.new()
   for (choice, looks) in moves {
     _ = looker.press("o" + looks.map(look => "{outlook_keys[look % outlook_keys.size]}").join(""))
@@ -775,6 +775,47 @@ test "whatever is pressed in the outlook, the game goes on as if I hadn't looked
   expect looker.press("uuuu") == player.press("uuuu") and looker.state.game == player.state.game
 }
 
+fn is_kept_deep(screen: Str, answer: Str) -> Bool { has_fact(screen, "Kept deep (s)", answer) }
+
+test "s gives a well a standing order, which is free, digs nothing and can be undone" {
+  var player = Player.new()
+  expect is_kept_deep(player.press(""), "no")
+
+  screen = player.press("s")
+  expect is_kept_deep(screen, "yes") and screen.contains("is to be deepened after any harvest")
+  expect screen.contains("Well, 4.0 m deep") and screen.contains(" 80 baskets   pool")
+  expect is_kept_deep(player.press("u"), "no") and player.state.game == Village.new(1)
+}
+
+test "a second s takes the standing order away" {
+  screen = screen_after("ss")
+  expect is_kept_deep(screen, "no") and screen.contains("no longer kept deep")
+  expect is_kept_deep(screen_after("ssu"), "yes")
+}
+
+test "a standing order outlasts digging, a change of share and time, but not its well" {
+  var player = Player.new()
+  for keys in ["sd-", "+", "y"] { expect is_kept_deep(player.press(keys), "yes") }
+  expect is_kept_deep(player.press("xd"), "no") and is_kept_deep(screen_after("sd-xd"), "no")
+}
+
+test "s is refused anywhere but on a well, and leaves nothing to undo" {
+  (moves, why) = each(
+    ("l", "Only a well can be kept deep."),
+    ("h", "Only a well can be kept deep."),
+    ("kkkkkk", "The hills are solid rock."),
+    ("lllll", "The bed of the pool belongs to everyone."),
+  )
+  var player = Player.new()
+  expect player.press("{moves}s").contains(why) and player.state.game == Village.new(1)
+  expect player.press("u").contains("Only this season's orders")
+}
+
+test "the help explains s, and a well's sidebar loses no line for it" {
+  expect screen_after("?").contains("s keep a well deep, or stop")
+  expect has_fact(screen_after("s"), "Water has fallen", "0.0 m")
+}
+
 type Columns = Int where 0 <= it <= 200
 type Rows = Int where 0 <= it <= 60
 type KeyCount = Int where 1 <= it <= 12
@@ -783,7 +824,7 @@ test "any keys can be pressed in a window of any size" (
   size: (Columns, Rows),
   presses: List<(u8, KeyCount)>,
 ) {
-  keys = ("hjkldpx+-auv yrn?\r" + each("", "ow[]")).char_list()
+  keys = ("hjkldpx+-asuv yrn?\r" + each("", "ow[]")).char_list()
   var player = Player.new(size)
   for (choice, count) in presses.first_items(20) {
     _ = player.press("{keys[choice % keys.size]}".repeat(count))

@@ -26,6 +26,8 @@ pub data Well {
   share: Share = max_share,
   // The turns that it gave last week.
   last_turns: Size = 0,
+  // Whether it has a standing order, to be deepened after any harvest that leaves it low or dry.
+  is_kept_deep: Bool = false,
 }
 
 pub fn reaches(well: Plot, field: Plot) -> Bool {
