@@ -1,8 +1,9 @@
 // What the tests of several modules share.
 import extra/tui { Frame, Run, Style }
 import ./grove { Grove }
-import ./land { plots }
+import ./land { Plot, plots }
 import ./oasis { Oasis }
+import ./village { Village, first_well }
 import ./well { Well }
 
 // Returns an oasis that was pumped until its pool dried up, and then cleared.
@@ -19,6 +20,46 @@ pub fn drained_oasis() -> Oasis {
   for week in 0..5 * 48 { place.pass_week(week, :summer, :usual) }
   for plot in plots { place.set_site(plot, :bare) }
   place
+}
+
+// These stand round the first well, and are listed in the order in which they're to be deepened.
+pub const neighbors: List<Plot> = [
+  Plot { column: 11, row: 5 },
+  Plot { column: 10, row: 6 },
+  first_well,
+  Plot { column: 10, row: 7 },
+]
+
+pub fn plant_round_first_well(edit game: Village) {
+  for plot in plots.filter(each => each.squared_distance(first_well) <= 5) {
+    _ = game.order(plot, :plant) catch _ { continue }
+  }
+}
+
+// All four wells are low, and the store can pay to deepen three.
+pub fn crowded_village() -> Village {
+  var game = Village.new(1)
+  for plot in neighbors.filter(each => each != first_well) { _ = game.order(plot, :dig) }
+  for _ in 0..3 {
+    plant_round_first_well(edit game)
+    game.set_all_turns(4)
+    for _ in 0..4 { game.pass_season() }
+  }
+
+  game
+}
+
+// This is what a player would do, and shares no code with the game's own deepening.
+pub fn deepen_by_hand(edit game: Village) {
+  for row in 0..land.rows {
+    for column in 0..land.columns {
+      plot = Plot { column, row }
+      :well(shaft) = game.oasis.site(plot) else continue
+      if shaft.share > 0 and game.oasis.aquifer.level(plot) - shaft.bottom < 1000 {
+        _ = game.order(plot, :dig) catch _ { continue }
+      }
+    }
+  }
 }
 
 // Returns the rows of a frame, with a run for each cell. Blanks at the end of a row are left out.

@@ -1,4 +1,5 @@
 // Where a village is heading. A copy of it is played to the end, by the game's own rules.
+import ./upkeep
 import ./verdict { goal_pool_percent }
 import ./village { Entry, Village }
 
@@ -43,28 +44,11 @@ fn play_out(start: Village, deepens: Bool) -> Outlook {
     future.pass_season()
     if future.season() == :winter {
       harvests.push(future)
-      if deepens { deepen_low_wells(edit future) }
+      if deepens { upkeep.deepen_low_wells(edit future) }
     }
   }
 
   Outlook { harvests }
-}
-
-fn deepen_low_wells(edit future: Village) {
-  // It only orders what the player could, at wells that the harvest left with under a meter.
-  claim before Village.order(_, plot, order) {
-    order == :dig
-      and (old future).oasis.site(plot) is :well(shaft)
-      and shaft.share > 0
-      and (old future).oasis.aquifer.level(plot) - shaft.bottom < 1000
-  }
-
-  for (plot, shaft) in future.oasis.low_or_dry_wells() {
-    if shaft.share == 0 { continue }
-
-    // A well that's at the bedrock, or that the store can't pay for, is passed over.
-    _ = future.order(plot, :dig) catch _ { continue }
-  }
 }
 
 // The village as it would be when the game ends.

@@ -1,5 +1,6 @@
 import ./climate
 import ./grove { Turns }
+import ./helpers
 import ./land { Plot }
 import ./orders { Order }
 import ./village { first_well }
@@ -20,12 +21,6 @@ fn thirsty_village() -> Village {
   var game = Village.new(1)
   game.set_all_turns(6)
   game
-}
-
-fn deepened(before: Village, after: Village) -> List<Plot> {
-  changed = before.oasis.wells()
-    .filter(((plot, was)) => after.oasis.site(plot) is :well(now) and now.bottom != was.bottom)
-  changed.map(((plot, _)) => plot)
 }
 
 test "it has each coming harvest, from any season" {
@@ -60,56 +55,9 @@ test "a well that's low now is deepened only after the next harvest, and then ju
   expect outlook.first_year(:low_well) == 7
 }
 
-// These stand round the first well, and are listed in the order in which they're to be deepened.
-const neighbors: List<Plot> = [
-  Plot { column: 11, row: 5 },
-  Plot { column: 10, row: 6 },
-  first_well,
-  Plot { column: 10, row: 7 },
-]
-
-fn Village.plant_round_first_well(edit self) {
-  for plot in land.plots.filter(each => each.squared_distance(first_well) <= 5) {
-    _ = @order(plot, :plant) catch _ { continue }
-  }
-}
-
-// All four wells are low, and the store can pay to deepen three.
-fn crowded_village() -> Village {
-  var game = Village.new(1)
-  for plot in neighbors.filter(each => each != first_well) { game.give(plot, :dig) }
-  for _ in 0..3 {
-    game.plant_round_first_well()
-    game.set_all_turns(4)
-    game.wait(1)
-  }
-
-  game
-}
-
-test "wells are deepened from north to south and then west to east, while the store can pay" {
-  var game = crowded_village()
-  expect game.oasis.low_or_dry_wells().size == 4 and game.store == 29
-
-  paid_for = each(0..=3)
-  for column in paid_for..3 { game.give(Plot { column: 1 + column, row: 1 }, :plant) }
-  before = game
-  deepen_low_wells(edit game)
-  expect deepened(before, game) == neighbors[..paid_for] and game.store == 5
-}
-
-test "a well with no share isn't deepened, but one with the smallest share is" {
-  (cuts, first) = each((12, 1), (11, 0))
-  var game = crowded_village()
-  game.give(neighbors[0], :less, times: cuts)
-  before = game
-  deepen_low_wells(edit game)
-  expect deepened(before, game) == neighbors[first..first + 3]
-}
-
 test "the pool is warned of at 39%, and not at 40%" {
-  var game = crowded_village()
-  game.plant_round_first_well()
+  var game = helpers.crowded_village()
+  helpers.plant_round_first_well(edit game)
   game.set_all_turns(6)
   outlook = Outlook(game, deepening)
   expect outlook.ending().record[22..24].map(entry => entry.pool_percent) == [40, 39]
@@ -134,19 +82,6 @@ fn stand_alike(one: Village, other: Village) -> Bool {
     and (one.store, one.families, one.seasons_passed)
       == (other.store, other.families, other.seasons_passed)
     and one.record == other.record
-}
-
-// This is what a player would do, and shares no code with the outlook's own deepening.
-fn Village.deepen_by_hand(edit self) {
-  for row in 0..land.rows {
-    for column in 0..land.columns {
-      plot = Plot { column, row }
-      :well(shaft) = @oasis.site(plot) else continue
-      if shaft.share > 0 and @oasis.aquifer.level(plot) - shaft.bottom < 1000 {
-        @give(plot, :dig) catch _ { continue }
-      }
-    }
-  }
 }
 
 // Returns the first seed whose weather begins with these years.
@@ -181,7 +116,7 @@ test "the outlook comes true in a real game, for as long as the weather is as it
   for foreseen in outlook.harvests[..9] {
     for _ in Int(game.season())..4 { game.pass_season() }
     expect stand_alike(game, foreseen)
-    if assumed.deepens { game.deepen_by_hand() }
+    if assumed.deepens { helpers.deepen_by_hand(edit game) }
   }
 }
 

@@ -1,0 +1,28 @@
+import ./helpers { crowded_village, neighbors }
+import ./land { Plot }
+
+fn deepened(before: Village, after: Village) -> List<Plot> {
+  changed = before.oasis.wells()
+    .filter(((plot, was)) => after.oasis.site(plot) is :well(now) and now.bottom != was.bottom)
+  changed.map(((plot, _)) => plot)
+}
+
+test "wells are deepened from north to south and then west to east, while the store can pay" {
+  var game = crowded_village()
+  expect game.oasis.low_or_dry_wells().size == 4 and game.store == 29
+
+  paid_for = each(0..=3)
+  for column in paid_for..3 { _ = game.order(Plot { column: 1 + column, row: 1 }, :plant) }
+  before = game
+  deepen_low_wells(edit game)
+  expect deepened(before, game) == neighbors[..paid_for] and game.store == 5
+}
+
+test "a well with no share isn't deepened, but one with the smallest share is" {
+  (cuts, first) = each((12, 1), (11, 0))
+  var game = crowded_village()
+  for _ in 0..cuts { _ = game.order(neighbors[0], :less) }
+  before = game
+  deepen_low_wells(edit game)
+  expect deepened(before, game) == neighbors[first..first + 3]
+}
