@@ -5,6 +5,7 @@ import ./oasis { Site }
 import ./orders { Order }
 import ./outlook { Assumptions }
 import ./preview { Preview }
+import ./upkeep
 import ./village { Village }
 import ./words
 
@@ -144,7 +145,8 @@ pub fn App.pass_season(edit self) {
   @game.pass_season()
   @notice = :quiet
   if @game.season() == :winter and @game.record.last() is some(entry) {
-    @notice = :news("Year {entry.year} gave {words.baskets(entry.harvest)}. {words.events(entry)}")
+    deepened = upkeep.keep_wells_deep(edit @game)
+    @notice = :news(words.harvest_news(entry, deepened))
   }
 
   if @game.is_over() {

@@ -49,12 +49,19 @@ pub fn crowded_village() -> Village {
   game
 }
 
+pub fn deepened(before: Village, after: Village) -> List<Plot> {
+  changed = before.oasis.wells()
+    .filter(((plot, was)) => after.oasis.site(plot) is :well(now) and now.bottom != was.bottom)
+  changed.map(((plot, _)) => plot)
+}
+
 // This is what a player would do, and shares no code with the game's own deepening.
-pub fn deepen_by_hand(edit game: Village) {
+pub fn deepen_by_hand(edit game: Village, is_chosen: fn(Plot, Well) -> Bool) {
   for row in 0..land.rows {
     for column in 0..land.columns {
       plot = Plot { column, row }
       :well(shaft) = game.oasis.site(plot) else continue
+      if not is_chosen(plot, shaft) { continue }
       if shaft.share > 0 and game.oasis.aquifer.level(plot) - shaft.bottom < 1000 {
         _ = game.order(plot, :dig) catch _ { continue }
       }

@@ -3,11 +3,12 @@ import ./upkeep
 import ./verdict { goal_pool_percent }
 import ./village { Entry, Village }
 
-// The two switches. With both off, later years are usual and no more orders are given.
+// The two switches. With both off, later years are usual and no more orders are given. Standing
+// orders are carried out either way.
 pub data Assumptions { has_drought: Bool = false, deepens: Bool = false }
 
 pub type Outlook {
-  // The village just after each coming harvest, before any deepening.
+  // The village just after each coming harvest, before any deepening, even by a standing order.
   pub readonly harvests: List<Village>,
 } where harvests.size > 0
 
@@ -44,7 +45,10 @@ fn play_out(start: Village, deepens: Bool) -> Outlook {
     future.pass_season()
     if future.season() == :winter {
       harvests.push(future)
-      if deepens { upkeep.deepen_low_wells(edit future) }
+
+      // As in the game, standing orders are carried out before the player could give any.
+      _ = upkeep.keep_wells_deep(edit future)
+      if deepens { upkeep.deepen_other_wells(edit future) }
     }
   }
 

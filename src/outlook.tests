@@ -116,7 +116,10 @@ test "the outlook comes true in a real game, for as long as the weather is as it
   for foreseen in outlook.harvests[..9] {
     for _ in Int(game.season())..4 { game.pass_season() }
     expect stand_alike(game, foreseen)
-    if assumed.deepens { helpers.deepen_by_hand(edit game) }
+    helpers.deepen_by_hand(edit game, (_, shaft) => shaft.is_kept_deep)
+    if assumed.deepens {
+      helpers.deepen_by_hand(edit game, (_, shaft) => not shaft.is_kept_deep)
+    }
   }
 }
 

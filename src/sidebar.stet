@@ -125,7 +125,7 @@ fn warnings(place: Oasis) -> List<Text> {
   salty = place.groves_hurt_by_salt()
 
   var lines = List<Text>()
-  if low > 0 { lines.push("! {low.with_noun("well", "wells")} low or dry") }
+  if low > 0 { lines.push("! {words.wells(low)} low or dry") }
   if short > 0 { lines.push("! {words.groves(short)} short of water") }
   if salty > 0 { lines.push("! {words.groves(salty)} hurt by salt") }
   lines

@@ -1,11 +1,5 @@
-import ./helpers { crowded_village, neighbors }
+import ./helpers { crowded_village, deepened, neighbors }
 import ./land { Plot }
-
-fn deepened(before: Village, after: Village) -> List<Plot> {
-  changed = before.oasis.wells()
-    .filter(((plot, was)) => after.oasis.site(plot) is :well(now) and now.bottom != was.bottom)
-  changed.map(((plot, _)) => plot)
-}
 
 test "wells are deepened from north to south and then west to east, while the store can pay" {
   var game = crowded_village()
@@ -14,7 +8,7 @@ test "wells are deepened from north to south and then west to east, while the st
   paid_for = each(0..=3)
   for column in paid_for..3 { _ = game.order(Plot { column: 1 + column, row: 1 }, :plant) }
   before = game
-  deepen_low_wells(edit game)
+  deepen_other_wells(edit game)
   expect deepened(before, game) == neighbors[..paid_for] and game.store == 5
 }
 
@@ -23,6 +17,6 @@ test "a well with no share isn't deepened, but one with the smallest share is" {
   var game = crowded_village()
   for _ in 0..cuts { _ = game.order(neighbors[0], :less) }
   before = game
-  deepen_low_wells(edit game)
+  deepen_other_wells(edit game)
   expect deepened(before, game) == neighbors[first..first + 3]
 }

@@ -816,6 +816,100 @@ test "the help explains s, and a well's sidebar loses no line for it" {
   expect has_fact(screen_after("s"), "Water has fallen", "0.0 m")
 }
 
+const to_western_well = "hhhhhhhhh"
+
+// These start with the cursor on the western well. The second ends there too.
+const keep_eastern_well = to_eastern_well + "s"
+const keep_both_wells = keep_eastern_well + to_western_well + "s"
+
+fn has_well(screen: Str, meters: Int, store: Int) -> Bool {
+  screen.contains("Well, {meters}.0 m deep") and screen.contains(" {store} baskets   pool")
+}
+
+test "a well that's kept deep is deepened after the harvest that finds it low, for good" {
+  var player = Player.new()
+  first = player.press("{make_thirsty_farm}{keep_eastern_well}y")
+  expect has_well(first, 6, store: 15) and player.mark(eastern_well) == "()"
+  expect has_well(player.press("  "), 6, store: 15) and player.mark(eastern_well) == "(!"
+
+  second = player.press(each("y", "  ", "ryr"))
+  expect has_well(second, 8, store: 11) and player.mark(eastern_well) == "()"
+  expect second.contains(" baskets. 1 well deepened.") and is_kept_deep(second, "yes")
+
+  undone = player.press("u")
+  expect undone.contains("Only this season's orders") and has_well(undone, 8, store: 11)
+}
+
+test "a standing order that was taken away digs nothing" {
+  var player = Player.new()
+  screen = player.press("{make_thirsty_farm}{to_eastern_well}sysy")
+  expect has_well(screen, 6, store: 19) and player.mark(eastern_well) == "(!"
+  expect not screen.contains("deepened")
+}
+
+test "a standing order on a well that's low already waits for the harvest" {
+  var player = Player.new()
+  _ = player.press("{make_thirsty_farm}yy{keep_eastern_well}")
+  expect player.mark(eastern_well) == "(!"
+  for _ in 0..3 { expect player.press(" ").contains("Well, 6.0 m deep") }
+  screen = player.press(" ")
+  expect has_well(screen, 8, store: 44) and screen.contains(" 12 families ")
+}
+
+test "a standing order that the store can't pay for is kept for the next year" {
+  var player = Player.new()
+  screen = player.press("{make_thirsty_farm}ylxh{keep_eastern_well}y")
+  expect has_well(screen, 6, store: 7) and is_kept_deep(screen, "yes")
+  expect not screen.contains("deepened") and has_well(player.press("y"), 8, store: 21)
+}
+
+test "when the store can pay for one standing order of two, the western well has it" {
+  var player = Player.new()
+  screen = player.press(make_thirsty_farm + "y".repeat(16) + keep_both_wells + "y")
+  expect has_well(screen, 6, store: 2) and screen.contains("1 well deepened.")
+  expect has_well(player.press(to_eastern_well), 6, store: 2) and player.mark(eastern_well) == "(!"
+}
+
+test "the message counts the wells that were deepened, and the record leaves them out" {
+  var player = Player.new()
+  expect player.press("{make_thirsty_farm}yyy{keep_both_wells}y").contains(" 2 wells deepened.")
+  expect not player.press("r").contains("deepened")
+}
+
+test "standing orders save the thirsty farm, with one deepening each" {
+  var player = Player.new(), deepenings = List<(Int, Plot)>()
+  _ = player.press(make_thirsty_farm + keep_both_wells)
+  for year in 1..=40 {
+    before = player.state.game
+    _ = player.press("y")
+    for plot in helpers.deepened(before, player.state.game) { deepenings.push((year, plot)) }
+  }
+
+  expect deepenings == [(2, eastern_well), (4, village.first_well)]
+  expect player.press("").contains("21 families   58 baskets   pool 51%")
+}
+
+test "nothing is dug after the harvest that ends the game" {
+  var player = Player.new()
+  screen = player.press("l+++ah" + "y".repeat(39) + "syr")
+  expect player.state.game.is_over() and player.mark(village.first_well) == "(!"
+  expect has_well(screen, 4, store: 40) and is_kept_deep(screen, "yes")
+  expect player.press("s") == screen
+}
+
+test "the outlook carries out standing orders, and compares them with giving none" {
+  screen = screen_after("{make_thirsty_farm}y{keep_both_wells}o")
+  expect has_line(screen, "Deepening off") and screen.contains(" 10 families, pool 81%")
+  expect has_ending(screen, 21, 51) and has_warnings(screen, "year 2", "never", "never", "never")
+}
+
+test "a visit shows a well before that year's standing order" {
+  var player = Player.new()
+  second = player.press("{make_thirsty_farm}{keep_eastern_well}o" + each("", "d") + "{down}\r")
+  expect has_well(second, 6, store: 19) and is_kept_deep(second, "yes")
+  expect has_well(player.press("]"), 8, store: 44)
+}
+
 type Columns = Int where 0 <= it <= 200
 type Rows = Int where 0 <= it <= 60
 type KeyCount = Int where 1 <= it <= 12

@@ -5,6 +5,7 @@ pub fn meters(millimeters: Int) -> Text { "{(F64(millimeters) / 1000.0).to_fixed
 
 pub fn turns(count: Int) -> Text { count.with_noun("turn", "turns") }
 pub fn baskets(count: Int) -> Text { count.with_noun("basket", "baskets") }
+pub fn wells(count: Int) -> Text { count.with_noun("well", "wells") }
 pub fn groves(count: Int) -> Text { count.with_noun("grove", "groves") }
 pub fn families(count: Int) -> Text { count.with_noun("family", "families") }
 
@@ -15,6 +16,11 @@ pub fn events(entry: Entry) -> Text {
   if entry.arrivals < 0 { sentences.push("{families(-entry.arrivals)} left.") }
   if entry.groves_lost > 0 { sentences.push("{groves(entry.groves_lost)} died.") }
   sentences.join(" ")
+}
+
+pub fn harvest_news(entry: Entry, wells_deepened: Size) -> Text {
+  news = "Year {entry.year} gave {baskets(entry.harvest)}. {events(entry)}"
+  if wells_deepened == 0 { news } else { "{news.trim_end()} {wells(wells_deepened)} deepened." }
 }
 
 expect meters(4260) == "4.3 m" and families(1) == "1 family" and turns(0) == "0 turns"
