@@ -1,3 +1,5 @@
+import ./helpers { neighbors }
+
 // Spends every basket on wells and groves around the spring until the pool has long been dry, and
 // then clears the groves, so that the village has neither dates nor tolls.
 fn ruined(years: Int = 22) -> Village {
@@ -55,4 +57,61 @@ test "a new village doesn't bring back the weather of the last few" {
   }
 
   expect seeds.size == 4
+}
+
+// Takes away every standing order, so that a village can be compared with one that never had any.
+fn without_standing_orders(take game: Village) -> Village {
+  for (plot, shaft) in game.oasis.wells() {
+    if shaft.is_kept_deep { _ = game.order(plot, :keep_deep) }
+  }
+
+  game
+}
+
+// A village that's never given a standing order. Its keeper remembers the wells, and digs by hand.
+type Keeper { game: Village, remembered: Set<Plot> = Set() }
+
+fn Keeper.order(edit self, plot: Plot, order: Order) {
+  if order != :keep_deep {
+    _ = @game.order(plot, order) catch _ { return }
+    if order == :clear { _ = @remembered.swap_remove(plot) }
+  } else if @remembered.has(plot) {
+    _ = @remembered.swap_remove(plot)
+  } else if @game.oasis.site(plot) is :well(_) {
+    @remembered.add(plot)
+  }
+}
+
+fn Keeper.pass_season(edit self) {
+  @game.pass_season()
+  if @game.season() == :winter {
+    helpers.deepen_by_hand(edit @game, (plot, _) => @remembered.has(plot))
+  }
+}
+
+type Neighbor = Int where 0 <= it < 4
+type Step = give(Order, Neighbor) | wait
+
+test "standing orders do just what I'd do by hand, and without them nothing is dug" (
+  kept: List<Neighbor>,
+  steps: List<Step>,
+) {
+  var state = App { game: helpers.crowded_village() }
+  var keeper = Keeper { game: state.game }
+  first_orders = kept.map(at => Step.give(:keep_deep, at))
+  for step in first_orders + steps.first_items(40) + List.filled(24, Step.wait) {
+    match step {
+      :give(order, at) => {
+        state.cursor = neighbors[at]
+        state.order(order)
+        keeper.order(neighbors[at], order)
+      }
+      :wait => {
+        state.pass_season()
+        keeper.pass_season()
+      }
+    }
+
+    expect without_standing_orders(state.game) == keeper.game
+  }
 }

@@ -100,6 +100,7 @@ fn seed_with(years: [climate.Weather]) -> Int {
 
 test "the outlook comes true in a real game, for as long as the weather is as it assumes" (
   this_year: climate.Weather,
+  is_kept_deep: Bool,
   assumed: Assumptions,
   steps: List<Step>,
 ) {
@@ -107,6 +108,7 @@ test "the outlook comes true in a real game, for as long as the weather is as it
   weather = [:usual, this_year, next, next, next, next, next, :usual, :usual, :usual]
   var game = Village.new(seed_with(weather))
   game.set_all_turns(6)
+  if is_kept_deep { game.give(first_well, :keep_deep) }
   game.wait(1)
   for step in steps {
     if step != :wait or game.season() != :autumn { game.follow(step) }

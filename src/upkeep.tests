@@ -20,3 +20,12 @@ test "a well with no share isn't deepened, but one with the smallest share is" {
   deepen_other_wells(edit game)
   expect deepened(before, game) == neighbors[first..first + 3]
 }
+
+test "standing orders go in that order too, however they were given, and pass other wells by" {
+  (first, end) = each((0, 3), (1, 4), (3, 4), (4, 4))
+  var game = crowded_village()
+  for plot in neighbors[first..].reversed() { _ = game.order(plot, :keep_deep) }
+  before = game
+  expect keep_wells_deep(edit game) == end - first
+  expect deepened(before, game) == neighbors[first..end]
+}

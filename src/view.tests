@@ -903,6 +903,13 @@ test "the outlook carries out standing orders, and compares them with giving non
   expect has_ending(screen, 21, 51) and has_warnings(screen, "year 2", "never", "never", "never")
 }
 
+test "seed 7's five usual years bear out an outlook with standing orders" {
+  var player = Player { ..Player.new(), state: App.new(7) }
+  foreseen = listed_years(player.press("{make_thirsty_farm}{keep_both_wells}o"))
+  expect listed_years(player.press("oyyyyyr")) == foreseen[..5]
+  expect foreseen[..5] != listed_years(screen_after("{make_thirsty_farm}o"))[..5]
+}
+
 test "a visit shows a well before that year's standing order" {
   var player = Player.new()
   second = player.press("{make_thirsty_farm}{keep_eastern_well}o" + each("", "d") + "{down}\r")

@@ -1,4 +1,6 @@
 import ./helpers
+import ./outlook { Assumptions, Outlook }
+import ./upkeep
 
 fn Village.pass_years(edit self, years: Int) {
   for _ in 0..4 * years { @pass_season() }
@@ -165,4 +167,63 @@ test "whatever is ordered, fields get whole turns, and only from wells in reach"
       }
     }
   }
+}
+
+// These tests of standing orders are here since only this module can make up a village.
+
+fn kept_well(bottom: Int) -> Site { :well(Well { bottom, is_kept_deep: true }) }
+
+// Returns an oasis that was pumped down to the bedrock, and then cleared.
+fn emptied_oasis() -> Oasis {
+  var place = Oasis.new()
+  for plot in plots.filter(plot => plot.terrain().full_crop > 0) {
+    is_well = (plot.column + 2 * plot.row) % 5 == 0
+    place.set_site(plot, if is_well { kept_well(0) } else { :grove(Grove.new().with_turns(6)) })
+  }
+
+  for week in 0..5 * 48 { place.pass_week(week, :summer, :dry) }
+  for plot in plots { place.set_site(plot, :bare) }
+  place
+}
+
+test "a standing order at the bedrock, or too dear, is passed over for a later one" {
+  var place = emptied_oasis()
+  low = plots.filter(plot => plot.terrain().full_crop > 0 and place.aquifer.level(plot) < 1000)
+  (spent, dear, cheap) = (low[0], low[1], low[2])
+  place.set_site(spent, kept_well(0))
+  place.set_site(dear, kept_well(5000))
+  place.set_site(cheap, kept_well(500))
+  var village = Village { seed: 1, oasis: place, store: each(4, 7) }
+  expect upkeep.keep_wells_deep(edit village) == 1 and village.store < 4
+  expect [spent, dear, cheap].map(plot => village.oasis.site(plot))
+    == [kept_well(0), kept_well(5000), kept_well(0)]
+}
+
+test "a standing order digs only under a meter of water, with a share, and while there's a village" {
+  (water, share, families, count) =
+    each((999, 2, 1, 1), (-500, 2, 1, 1), (1000, 2, 1, 0), (999, 0, 1, 0), (999, 2, 0, 0))
+  var place = Oasis.new()
+  bottom = place.aquifer.level(first_well) - water
+  place.set_site(first_well, :well(Well { bottom, share, is_kept_deep: true }))
+  var village = Village { seed: 1, oasis: place, families }
+  expect upkeep.keep_wells_deep(edit village) == count and village.store == 80 - 8 * count
+}
+
+test "the outlook deepens a well that stays dry once a year, with a standing order or its own" {
+  (is_kept_deep, deepens) = each((true, false), (true, true), (false, true))
+  var place = helpers.drained_oasis()
+  place.set_site(first_well, :well(Well { bottom: 20_000, is_kept_deep }))
+  harvests =
+    Outlook(Village { seed: 1, oasis: place, store: 400 }, Assumptions { deepens }).harvests
+  expect harvests[..3].map(future => future.oasis.wells()[0].1.bottom) == [20_000, 18_000, 16_000]
+}
+
+test "the outlook pays for standing orders before its own deepening" {
+  var place = helpers.drained_oasis()
+  place.set_site(Plot { column: 11, row: 5 }, :well(Well { bottom: 20_000 }))
+  place.set_site(first_well, kept_well(20_000))
+  village = Village { seed: 1, oasis: place, store: 15, families: 1 }
+  harvests = Outlook(village, Assumptions { deepens: true }).harvests
+  expect 8 <= harvests[0].store < 16
+  expect helpers.deepened(harvests[0], harvests[1]) == [first_well]
 }

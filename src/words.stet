@@ -24,3 +24,22 @@ pub fn harvest_news(entry: Entry, wells_deepened: Size) -> Text {
 }
 
 expect meters(4260) == "4.3 m" and families(1) == "1 family" and turns(0) == "0 turns"
+
+test "a harvest's news has all that happened, and fits a line of 80 with its margin" {
+  // No family leaves after a harvest of 1,000, so this is about as long as it gets.
+  entry = Entry {
+    year: 39,
+    weather: :usual,
+    harvest: 100,
+    pool_percent: 0,
+    families: 45,
+    arrivals: -45,
+    groves_lost: 100,
+    turns_pumped: 0,
+    salt_in_fields: 0,
+  }
+
+  news = harvest_news(entry, 10)
+  expect news == "Year 39 gave 100 baskets. 45 families left. 100 groves died. 10 wells deepened."
+  expect news.size < 80
+}
