@@ -141,6 +141,13 @@ pub fn App.undo(edit self) {
 }
 
 pub fn App.pass_season(edit self) {
+  // Standing orders are carried out once after each harvest, and at no other time.
+  claim if not (old @game).is_over() {
+    upkeep.keep_wells_deep.calls.size == Int(old @game.seasons_passed % 4 == 3)
+  }
+
+  claim before upkeep.keep_wells_deep(_) { Village.pass_season returned _ }
+
   @before_orders.clear()
   @game.pass_season()
   @notice = :quiet

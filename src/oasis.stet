@@ -70,6 +70,17 @@ pub fn Oasis.groves(self) -> List<(Plot, Grove)> {
 
 // These go from north to south, and then west to east.
 pub fn Oasis.low_or_dry_wells(self) -> List<(Plot, Well)> {
+  claim is_in_plot_order(result)
+  claim every (plot, shaft) in result {
+    @site(plot) == :well(shaft) and @aquifer.level(plot) - shaft.bottom < 1000
+  }
+
+  claim every plot in plots {
+    if @site(plot) is :well(shaft) and @aquifer.level(plot) - shaft.bottom < 1000 {
+      result.has((plot, shaft))
+    }
+  }
+
   @wells().filter(((plot, shaft)) => shaft.condition(@aquifer.level(plot)) != :sound)
 }
 
@@ -92,6 +103,7 @@ pub fn Oasis.pass_week(edit self, week: Size, season: Season, weather: Weather) 
       @sites[at] is :well(after)
         and after.bottom == before.bottom
         and after.share == before.share
+        and after.is_kept_deep == before.is_kept_deep
         and after.last_turns <= before.share
         and after.last_turns * turn_water <= max((old @aquifer.levels)[at] - before.bottom, 0)
     }

@@ -1,11 +1,29 @@
 // The deepening of low wells after a harvest. It changes a village only by giving it orders.
+import ./land { Plot, plots }
+import ./oasis { Site }
 import ./village { Village }
+import ./well { Well }
 
 // Carries out the standing orders, and returns how many wells it deepened.
-pub fn keep_wells_deep(edit game: Village) -> Size { deepen_low_wells(edit game, kept_deep: true) }
+pub fn keep_wells_deep(edit game: Village) -> Size {
+  // A village that has given no standing order, or whose game is over, loses nothing by them.
+  claim if (old game).is_over() or every site in (old game).oasis.sites {
+    site is not :well(Well { is_kept_deep: true, .. })
+  } {
+    result == 0 and identical(game, old game)
+  }
+
+  claim has_kept_up(old game, game, kept_deep: true)
+
+  deepen_low_wells(edit game, kept_deep: true)
+}
 
 // Does the same for the wells that have no standing order, as the outlook may assume that I do.
-pub fn deepen_other_wells(edit game: Village) { _ = deepen_low_wells(edit game, kept_deep: false) }
+pub fn deepen_other_wells(edit game: Village) {
+  claim has_kept_up(old game, game, kept_deep: false)
+
+  _ = deepen_low_wells(edit game, kept_deep: false)
+}
 
 fn deepen_low_wells(edit game: Village, kept_deep: Bool) -> Size {
   // It only orders what the player could, at wells that the harvest left with under a meter.
@@ -17,9 +35,27 @@ fn deepen_low_wells(edit game: Village, kept_deep: Bool) -> Size {
       and (old game).oasis.aquifer.level(plot) - shaft.bottom < 1000
   }
 
+  claim has_kept_up(old game, game, kept_deep)
+  claim if every plot in plots { not is_due(old game, plot, kept_deep) } {
+    result == 0 and identical(game, old game)
+  }
+
   if game.is_over() { return 0 }
   var deepened: Size = 0
-  for (plot, shaft) in game.oasis.low_or_dry_wells() {
+  wells = game.oasis.low_or_dry_wells()
+  proof land.plots_are_in_order()
+  for done, (plot, shaft) in wells {
+    invariant village.differs_only_in_works(old game, game) and game.store <= (old game).store
+    invariant deepened > 0 or identical(game, old game)
+    invariant deepened == 0 or any each in plots { is_due(old game, each, kept_deep) }
+    invariant every each in plots {
+      if done < wells.size and each.index() >= wells[done].0.index() {
+        game.oasis.site(each) == (old game).oasis.site(each)
+      } else {
+        is_seen_to(old game, game, each, kept_deep)
+      }
+    }
+
     if shaft.is_kept_deep != kept_deep or shaft.share == 0 { continue }
 
     // A well that's at the bedrock, or that the store can't pay for, is passed over.
@@ -28,4 +64,34 @@ fn deepen_low_wells(edit game: Village, kept_deep: Bool) -> Size {
   }
 
   deepened
+}
+
+// The rest of this file defines the terms that the claims use.
+
+spec fn has_kept_up(before: Village, after: Village, kept_deep: Bool) -> Bool {
+  village.differs_only_in_works(before, after)
+    and after.store <= before.store
+    and every plot in plots { is_seen_to(before, after, plot, kept_deep) }
+}
+
+spec fn is_due(game: Village, plot: Plot, kept_deep: Bool) -> Bool {
+  not game.is_over()
+    and plot.terrain() is :gravel | :silt
+    and game.oasis.site(plot) is :well(shaft)
+    and shaft.is_kept_deep == kept_deep
+    and shaft.share > 0
+    and game.oasis.aquifer.level(plot) - shaft.bottom < 1000
+}
+
+// Says that a well that was due is deepened once, unless it's at the bedrock or what's left in the
+// store can't pay for it, and that any other plot is as it was.
+spec fn is_seen_to(before: Village, after: Village, plot: Plot, kept_deep: Bool) -> Bool {
+  (site, now) = (before.oasis.site(plot), after.oasis.site(plot))
+  if site is :well(was) and is_due(before, plot, kept_deep) {
+    depth = min(was.bottom, 2000)
+    now == :well(Well { ..was, bottom: was.bottom - depth })
+      or (now == site and after.store < 4 * depth.ceil_div(1000))
+  } else {
+    now == site
+  }
 }

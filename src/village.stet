@@ -249,6 +249,13 @@ pub spec fn stand_alike(one: Village, other: Village) -> Bool {
   identical(one, Village { ..other, seed: one.seed, forecast: one.forecast })
 }
 
+// Says that two villages differ at most in their stores, and in what stands on their plots.
+pub spec fn differs_only_in_works(one: Village, other: Village) -> Bool {
+  identical(one, Village { ..other, oasis: one.oasis, store: one.store })
+    and one.oasis.soils == other.oasis.soils
+    and identical(one.oasis.aquifer, other.oasis.aquifer)
+}
+
 spec fn has_set_turns(before: Site, after: Site, turns: Turns) -> Bool {
   if before is :grove(palms) { after == :grove(palms.with_turns(turns)) } else { after == before }
 }
