@@ -39,6 +39,7 @@ fn play_out(start: Village, deepens: Bool) -> Outlook {
 
   var future = start, harvests = List<Village>()
   while not future.is_over() {
+    // Each harvest so far is listed, and the copy is in the year after the last of them.
     invariant has_each_harvest(start, harvests)
     invariant future.seasons_passed / 4 == start.seasons_passed / 4 + harvests.size
 

@@ -48,6 +48,8 @@ fn deepen_low_wells(edit game: Village, kept_deep: Bool) -> Size {
     invariant village.differs_only_in_works(old game, game) and game.store <= (old game).store
     invariant deepened > 0 or identical(game, old game)
     invariant deepened == 0 or any each in plots { is_due(old game, each, kept_deep) }
+
+    // The plots from this well on are untouched, and those before it are done.
     invariant every each in plots {
       if done < wells.size and each.index() >= wells[done].0.index() {
         game.oasis.site(each) == (old game).oasis.site(each)
