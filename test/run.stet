@@ -1,7 +1,7 @@
 // Types into the built program, PROGRAM, on a terminal of its own, and checks what it draws.
 //
-// It holds keys down, plays one whole game, and then times the outlook of a large village. Screens
-// are tested in src/view.tests.
+// It holds keys down, plays one whole game, and then times the outlook of a large village, before
+// and after its wells are kept deep. Screens are tested in src/view.tests.
 import exec
 import net
 import settings
@@ -63,12 +63,14 @@ fn Keeper.spend(edit self) {
   }
 }
 
-fn grow_large_village(terminal: net.Conn, edit screen: tui.Pane, seed: Int) {
+fn grow_large_village(terminal: net.Conn, edit screen: tui.Pane, seed: Int) -> Keeper {
   var keeper = Keeper { game: Village.new(seed) }
   while not keeper.game.is_over() {
     keeper.spend()
     terminal.add(replace(edit keeper.keys, "").bytes)
-    if keeper.game.oasis.groves().size == 60 and keeper.game.oasis.wells().size == 10 { return }
+    if keeper.game.oasis.groves().size == 60 and keeper.game.oasis.wells().size == 10 {
+      return keeper
+    }
 
     for _ in 0..4 { keeper.game.pass_season() }
     terminal.add("y".bytes)
@@ -104,7 +106,10 @@ fn time_outlook(terminal: net.Conn, edit screen: tui.Pane) {
   taken = min(slowest_outlook(terminal, edit screen), slowest_outlook(terminal, edit screen))
   Console.print("The outlook took up to {taken.ms()} ms.")
   if taken >= 1s { panic("the outlook took a second or more") }
+}
 
+// This leaves the outlook open.
+fn hold_keys_in_outlook(terminal: net.Conn, edit screen: tui.Pane) {
   terminal.add("o".bytes)
   hold(terminal, edit screen, "jjjjjkkkk", page: "Warnings")
   terminal.add("\r".bytes)
@@ -148,8 +153,17 @@ fn main() {
   // An option can't be added to `program`, so this names it by its path.
   path = Env.get("PROGRAM") else panic("PROGRAM isn't set")
   with_game(exec.any_program(path, ["--seed", "7"]), (terminal, edit screen) => {
-    grow_large_village(terminal, edit screen, seed: 7)
+    var keeper = grow_large_village(terminal, edit screen, seed: 7)
     time_outlook(terminal, edit screen)
-    terminal.add("qq".bytes)
+    hold_keys_in_outlook(terminal, edit screen)
+
+    for (plot, _) in keeper.game.oasis.wells() { keeper.try_order(plot, :keep_deep, "s") }
+    terminal.add("o{keeper.keys}".bytes)
+    time_outlook(terminal, edit screen)
+    terminal.add("y".bytes)
+    wait_for(terminal, edit screen, " deepened.")
+    terminal.add("y".repeat(40).bytes)
+    wait_for(terminal, edit screen, "new village")
+    terminal.add("q".bytes)
   })
 }
