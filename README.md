@@ -15,6 +15,7 @@ It needs a window of 80 by 24, and draws larger pictures in a larger one.
 |-|-|
 | arrows, or `h` `j` `k` `l` | Move on the map. The cutaway follows the cursor's row |
 | `d` | Dig a well, or deepen one |
+| `s` | Give a well a standing order to be kept deep, or take that away |
 | `p` | Plant palms |
 | `+` `-` | Change a grove's turns, or a well's share of the pumping |
 | `a` | Give every grove this grove's turns |
@@ -36,6 +37,16 @@ There, each plot is two characters wide, and every other column of numbers is bo
 
 In the cutaway, the pool isn't drawn to scale. It's drawn deeper, so that its fall is easy to see.
 
+## Standing orders
+`s` on a well has it kept deep, as its sidebar then says. That's free, and digs nothing at once. After
+each harvest but the one that ends the game, each such well that's low or dry, and has a share above 0,
+is deepened once at the usual price, just as if you'd pressed `d` on it first thing that winter. The
+harvest's message says how many were. You can undo `s`, but not those deepenings. Deeper water is
+saltier, so choose your wells.
+
+Wells go from north to south, and then west to east. One that's at the bedrock, or that the store can't
+pay for, is passed over that year and keeps its order.
+
 ## The outlook
 Wells and salt take decades to do their harm. `o`, on the map or the record, plays a copy of your
 village to the end of the game, with this season's orders. It charts the coming years with `▒` and `○`,
@@ -47,11 +58,14 @@ It assumes that this year's weather holds, that later years are usual, and that 
 orders. **The real weather will differ,** and the outlook knows nothing of it. About half of all years
 are wet or dry, so look again as they pass.
 
+Your standing orders are always carried out in it. Visits and warnings are of the moment just before
+that, so a well that's kept deep still shows as low at a harvest after which it's deepened.
+
 | Key | In the outlook |
 |-|-|
 | up and down, or `k` `j` | Choose a year |
 | `w` | Switch a drought on or off: the five years after this one are dry |
-| `d` | Switch deepening on or off: after each harvest, every low or dry well with a share is deepened once, if the store can pay |
+| `d` | Switch deepening on or off: after each harvest, every low or dry well with a share is deepened once, if the store can pay. Those with standing orders go first, and aren't deepened again |
 | Enter | Visit the chosen year, just after its harvest and before any deepening. The cursor and `v` work there |
 | `[` `]` | Step back and on by a year, during a visit |
 | Esc | Go back from a visit to the list, or from the list to the game |
@@ -96,8 +110,9 @@ stand a little above the ground.
 - An order never costs more than the store holds, and one that's refused changes nothing. Open ground
   can always be dug or planted if the store can pay, at 4 baskets a meter or 8 a grove, and the hills
   and the pool never can. Undo restores the game as it was before the last order.
-- An order changes only what it's for: a well by 2 m or two turns of its share, or a grove by one turn.
-  None but clearing removes a well or living palms. Giving turns to all groves misses none.
+- An order changes only what it's for: a well by 2 m, two turns of its share or its standing order, or a
+  grove by one turn. None but clearing removes a well or living palms. Giving turns to all groves
+  misses none.
 - A season is twelve weeks, numbered from the start of the game, and the year is reckoned once, after
   autumn. Time stops after forty years, or when the last family leaves. Going on to the harvest stops
   at the next one.
@@ -109,6 +124,14 @@ stand a little above the ground.
 - The year's income is that harvest and the tolls. Families leave just when it and the store can't
   feed them all, and none comes unless the income would have fed it too.
 - Each year's entry in the record has its true harvest, dead groves, families, salt and pumping.
+
+**Standing orders**
+- Giving one or taking it away is free, and changes nothing else. A newly dug well has none, and no
+  deepening, change of share, week or harvest gives a well one or takes it away.
+- They're carried out once after each harvest, and not after other seasons. Each well that has one, a
+  share and under a meter of water is then deepened just once, by the same order as `d` gives, unless
+  it's at the bedrock or what's left in the store can't pay for it. Nothing else changes but the store.
+- If no well has one, or the game is over, carrying them out changes nothing at all.
 
 **The outlook**
 - It has one year for each coming harvest, from this year's, and its last is one at which the game is
@@ -133,7 +156,10 @@ return, and don't rule out a panic or an endless loop.
   that the odd turns go round. The rota is compared with brute force on generated cases. Groves that
   share no well with a farm change nothing in its fields.
 - How much salt drainage carries off, how many families come or leave, and the verdict.
-- When deepening, clearing and changing turns are allowed, and that no order is taken after the end.
+- When deepening, clearing, changing turns and `s` are allowed, and that no order is taken after the end.
+- Which standing orders go first when dates are short, and the count in the harvest's message. That the
+  village fares just as if you'd pressed `d`: generated games are compared, after every order and
+  season, with one that's dug by hand.
 - That the outlook comes true. Generated villages are played for nine years, on seeds whose weather is
   as it assumes, and each year has to match in full. The last year of a game is checked too.
 - That the outlook deepens each well that it should, once and in order, and its warnings, its
