@@ -77,11 +77,12 @@ stand a little above the ground.
 
 ## What's proved
 **Water**
-- Each week, water flows from each plot to its lower neighbors, the hills feed only their own plots
-  where the water is below theirs, and the spring takes only what stands above its lip. That never
-  leaves a level above both the hills' and the highest that there was, or below both the lip and the
-  lowest. Nothing else but pumping changes a level. The hills' level and the fields' thirst are those
-  of that year's weather.
+- Each week, groundwater flows from each plot to its lower neighbors. The distant hills feed only the
+  hill plots, and only where the water there is lower than theirs. The spring takes only what stands
+  above the bed of the pool. Nothing else but pumping changes a level.
+- That flow never piles water higher than anything that could have fed it, or drains it lower than
+  anywhere that it could have run to.
+- The water in the hills and the thirst of the fields follow that year's weather.
 - No water appears or vanishes, underground, in the pool or in a field, and the fields receive
   exactly what's pumped.
 - A well yields nothing if the level is below its bottom. In a week it gives whole turns, no more
@@ -92,12 +93,12 @@ stand a little above the ground.
   A well offers every whole turn that stands in it, up to its share.
 - A grove that's short is at most one turn behind any other on the same wells. It counts as short just
   when it got fewer turns than it asked for, and changing its turns afterward doesn't alter that.
-- Of two groves with the same wells and wishes, one gains a turn on the other only by falling behind
-  it in the queue, and gets ahead again only by losing one. A harvest leaves the queue alone. It
-  follows that they stay within one turn over any run of weeks, but the claims are about one week or
-  one harvest, and whole runs are tested.
-- Where two groves could have had each other's turns, the one that gets the saltier turn isn't left
-  with the saltier field by that week's watering, beyond the difference between those two turns.
+- When turns don't go round evenly, groves queue for the extra ones. Take two that have the same wells
+  and ask for the same turns. If one gets a turn more in a week, it goes behind the other in the queue,
+  and stays there until the other has caught up. A harvest leaves the queue alone. So their totals stay
+  within one turn. Each week and harvest is proved, and whole runs of them are tested.
+- The fresher water goes to the saltier field: after a week's watering, no two groves could bring their
+  fields' salt closer together by swapping a turn.
 
 **Salt**
 - Each turn brings the salt of the well that gave it, by that well's depth, and a week brings a field
@@ -110,9 +111,9 @@ stand a little above the ground.
 - An order never costs more than the store holds, and one that's refused changes nothing. Open ground
   can always be dug or planted if the store can pay, at 4 baskets a meter or 8 a grove, and the hills
   and the pool never can. Undo restores the game as it was before the last order.
-- An order changes only what it's for: a well by 2 m, two turns of its share or its standing order, or a
-  grove by one turn. None but clearing removes a well or living palms. Giving turns to all groves
-  misses none.
+- An order changes only what it's for. Deepening adds 2 m, or stops at the bedrock. A well's share goes
+  up or down by two turns, and a grove's watering by one. Only clearing removes a well or living palms.
+  Giving turns to all groves misses none.
 - A season is twelve weeks, numbered from the start of the game, and the year is reckoned once, after
   autumn. Time stops after forty years, or when the last family leaves. Going on to the harvest stops
   at the next one.
@@ -128,16 +129,19 @@ stand a little above the ground.
 **Standing orders**
 - Giving one or taking it away is free, and changes nothing else. A newly dug well has none, and no
   deepening, change of share, week or harvest gives a well one or takes it away.
-- They're carried out once after each harvest, and not after other seasons. Each well that has one, a
-  share and under a meter of water is then deepened just once, by the same order as `d` gives, unless
-  it's at the bedrock or what's left in the store can't pay for it. Nothing else changes but the store.
+- When you let one season pass, they're carried out once if it ends in a harvest, and otherwise not at
+  all. That `y` and the outlook do the same is only tested.
+- Carrying them out deepens each low or dry well that has one, and a share above 0, just once, as `d`
+  would. A well is passed over only if it's at the bedrock, or what's left in the store can't pay for
+  it. Nothing else changes but the store.
 - If no well has one, or the game is over, carrying them out changes nothing at all.
 
 **The outlook**
-- It has one year for each coming harvest, from this year's, and its last is one at which the game is
-  over. The copy that it plays stands just as the village does, and has the weather described above.
-- Villages that stand alike, with the same weather this year, have the same coming years whatever their
-  seeds. That the screen gives nothing else away is only tested.
+- It lists every coming harvest, from this year's to the end of the game.
+- Copying the village for it changes nothing but the weather after this year, which is usual, or dry
+  for five years in a drought. That it plays this copy as your two switches say is only tested.
+- It gives away no weather: two villages that differ only in their seeds, and have the same weather this
+  year, get the same coming years. That the screen gives nothing else away is only tested.
 - No key that the outlook handles changes the game, the orders that can be undone, or your own page,
   cursor and view. The help and the question before quitting are only tested.
 - Its deepening gives only orders to dig, at wells that have a share and under a meter of water.
