@@ -38,3 +38,44 @@ None of these breaks a rule. Each starts with seed 1, and "the farm" is
 In a scratch copy, all 190 claims were still proved with three slips made together: `y` skipped standing
 orders unless it was pressed in autumn, the outlook ignored them, and its two switches were swapped.
 The real code has none of these slips. README.md now says that those parts are only tested.
+
+## 2027-01-08, a second look
+**No bug found.** This review went where the one above didn't: the older rules, the ends of the game and
+other terminals. It didn't check what README.md calls proved.
+
+Tried, in the built program on a terminal:
+- Half a million random keys and mouse events on 24 seeds, with the window resized as they came, from
+  1 by 1 to 500 by 160. Nothing panicked, and SIGTERM, SIGHUP and SIGINT each put the terminal back.
+- A village of 10 wells pumped to the bedrock, with a dry pool, and then left to starve until the last
+  family went in year 37. Its outlook had that year right, and the record kept its place with news that
+  wraps to two lines.
+- Orders and `y` typed behind the help, the question before quitting and a window that's too small. None
+  was taken. Also Home, End, Page Down and Tab in the lists, bad options, and no terminal at all.
+- Wells beside the pool, planting in each season, the death of palms, and 256 colors, 16 and none.
+
+README.md says that it isn't known whether every seed has a win. Of the 100,000 that the game draws from,
+I took 86 with the driest weather, early, late or overall. A caller that isn't committed won all 86,
+though most of them only by waiting for some years before it grew the village.
+
+### For the owner to decide
+All but the last start with seed 1.
+
+1. **May a well beside the pool lower it at once?** NOTES.md's rule 5, which must always hold, says that
+   pumping lowers the spring "only years later", and the help says so too. Press
+   `xllllllldlpkpjjplp+++a`, which leaves one well, at (18, 6), and then Space four times. The pool
+   goes 99%, 97%, 95% and 93%, and the outlook ends at 73%. So a quarter of all its fall comes in the
+   first year. That's fair for a well at the water's edge, so I don't call it a bug. But either the rule
+   and the help should say "a distant well", or such a well should be slower.
+2. **Should fresh and brackish water differ by more than color?** With 16 colors, as with `TERM=xterm`
+   and no `COLORTERM`, the cutaway and its legend draw both in the same cyan, and with no color both
+   are `█`. So you can't see how deep a well may go before it's saltier. The sidebar tells you only
+   once it's dug. With 256 colors they differ.
+3. **Should planting after winter say that it costs a year?** Press `l+ahhp+`, and the new grove first
+   bears in year 3. Put a Space before the `p`, and it bears nothing until year 4, three years and nine
+   months after it's planted. That follows NOTES.md, but both are told "They'll bear in three years",
+   and the help says "from their third year".
+4. **Should a harvest that rounds to no baskets count toward a grove's death?** Give no orders. Years 20,
+   21 and 22 each give 0 baskets, and the palms die only at the third, since in year 20 salt cost them
+   98% and not all. From the record alone, that looks like a break of "nothing for two harvests in a row".
+5. **What should follow a seed over 99,999?** `--seed 20270108` is accepted, but `n` at the end then gives
+   seed 70109, where NOTES.md says "the next seed".
