@@ -1,14 +1,5 @@
 # Notes
 
-## Open questions
-The ticket for standing orders doesn't mention the outlook. It has to come true, so it carries them
-out, whichever way its deepening is switched. That leaves two choices, which keep its earlier rules:
-- Should a visit show a year after its standing orders? It shows it "before any deepening", and the
-  warnings are judged then too. So a well that's kept deep can be `(!` there, and be warned of, with
-  its price still in the store, though the game's next screen would show it deepened.
-- With deepening on, should a well that's still low after its standing order be deepened again? It
-  isn't, since each well is "deepened once".
-
 ## Rules that must always hold
 1. Groundwater only moves from a higher level to a lower one.
 2. No water appears or vanishes. What seeps in from the hills is underground, or in the pool, or was
@@ -16,7 +7,8 @@ out, whichever way its deepening is switched. That leaves two choices, which kee
 3. A well yields nothing once the level is below its bottom.
 4. Salt is counted in whole units, stays behind when water evaporates, and leaves a field only with
    drainage.
-5. Pumping lowers the groundwater nearby first, and the spring only years later.
+5. Pumping lowers the groundwater nearby first, and the pool follows over years, sooner for a nearer
+   well. One beside the pool may lower it at once.
 6. When water is short, groves that share the same wells go short together. Over any run of weeks
    with no order given, two that draw on the same wells throughout, and ask for the same turns, get
    totals that differ by one turn at most. A well that's dry, or has a share of 0, isn't drawn on.
@@ -63,8 +55,10 @@ out, whichever way its deepening is switched. That leaves two choices, which kee
 - A field drains only what it can't hold. Over a usual year, that takes more than three turns a week.
   Drainage leaves the oasis with its salt, and doesn't return to the groundwater.
 - Salt costs nothing up to 1,200 units, and the whole crop at 5,200. Thirst costs the whole crop when
-  a grove gets 40% of its water or less. Palms die when thirst and salt leave nothing for two harvests
-  in a row, and their salt stays in the plot.
+  a grove gets 40% of its water or less.
+- Palms die when thirst and salt take all of two harvests in a row, and their salt stays in the plot.
+  What those two leave is counted in whole percent, rounded down. A harvest that merely rounds to 0
+  baskets doesn't count.
 - "Crop lost to thirst" counts what a grove has missed against its thirst for the whole year, in this
   year's weather, or from its planting to the harvest if it's newer. It's rounded down, stops at 100%,
   and starts again from 0% after a harvest. Young palms show it too.
@@ -85,10 +79,22 @@ out, whichever way its deepening is switched. That leaves two choices, which kee
   then west to east. One that's at the bedrock, or that the store can't pay for, is passed over that
   year and keeps its order, and those after it are still tried.
 - Nothing is dug after the harvest that ends the game.
-- The harvest's message ends with how many wells were deepened, if any were. The record leaves that out.
+- The harvest's message ends with how many wells were deepened, and then how many were passed over, each
+  if there were any. A well is passed over if it's low or dry, has a standing order and a share above 0,
+  and is at the bedrock or can't be paid for. The harvest that ends the game counts none.
+- A harvest's message that wouldn't fit 80 columns has shorter wording, in a window of any size, and
+  keeps every count.
+- The record page doesn't tell of deepenings.
+- The outlook carries out standing orders whichever way its deepening is switched. With that on, they're
+  paid for first, and no well is deepened twice in a year.
+- A visit shows the moment after a harvest and before its standing orders.
+- "Well low or dry" names the first coming harvest that leaves a well so even after the standing orders,
+  and before the deepening switch's own digging. A well that's passed over, or still low after its
+  deepening, counts. So does any that's low or dry when the game ends, since nothing is dug then.
 - A switch in the outlook keeps the chosen year, or takes the last if the game would now end sooner.
   The switches work in the list of years, and not during a visit.
 - A visit starts with my own cursor and view. They carry over from one visit to the next, and go back
   to where they were when I leave the outlook.
 - Games aren't saved, so quitting asks first once an order has been given or a season has passed.
-- A new village takes the next seed, and 0 follows 99,999.
+- A new village's seed is one more than this one's last five digits, and 0 follows 99,999. A negative
+  seed counts back from 100,000.

@@ -2,7 +2,7 @@
 
 A terminal game about a desert village and the water under it. You dig wells, plant date palms and
 set watering turns for forty years. Every well makes a hollow in the groundwater, which dries up its
-shallow neighbors and reaches the spring years later. Water sparingly, and salt collects in the
+shallow neighbors and lowers the pool over years. Water sparingly, and salt collects in the
 fields instead. Try to leave 28 families, and 40% of the pool.
 
     stet build
@@ -154,7 +154,7 @@ twelve weeks did, and does nothing more to the oasis, is tested too. The proofs 
 return, and don't rule out a panic or an endless loop.
 
 ## What's only tested
-- The hollow spreads, and the spring responds years later.
+- The hollow spreads, and the pool follows over years, sooner for a nearer well.
 - That wells share the pumping, and that linked groves choose their wells first in rotation.
 - Sharing between groves whose wells or wishes differ: that first turns come before second ones, and
   that the odd turns go round. The rota is compared with brute force on generated cases. Groves that

@@ -1,4 +1,5 @@
 # Reviews
+The owner has since settled every question below, and NOTES.md has the rules.
 
 ## 2027-01-08, after standing orders
 **No bug found.**
