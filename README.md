@@ -58,8 +58,9 @@ It assumes that this year's weather holds, that later years are usual, and that 
 orders. **The real weather will differ,** and the outlook knows nothing of it. About half of all years
 are wet or dry, so look again as they pass.
 
-Your standing orders are always carried out in it. Visits and warnings are of the moment just before
-that, so a well that's kept deep still shows as low at a harvest after which it's deepened.
+Your standing orders are always carried out in it, and it warns only of a well that's low or dry even
+after them. The deepening switch's digging comes later, and doesn't quiet that warning. Visits are of
+the moment just before standing orders, so there a well still shows as low when it's about to be deepened.
 
 | Key | In the outlook |
 |-|-|

@@ -10,6 +10,8 @@ pub data Assumptions { has_drought: Bool = false, deepens: Bool = false }
 pub type Outlook {
   // The village just after each coming harvest, before any deepening, even by a standing order.
   pub readonly harvests: List<Village>,
+  // The first of those years in which a well is still low or dry after the standing orders.
+  low_well_year: Size?,
 } where harvests.size > 0
 
 pub table Warning | title: Str {
@@ -37,7 +39,7 @@ fn play_out(start: Village, deepens: Bool) -> Outlook {
   proved require not start.is_over()
   claim runs_to_the_end(start, result.harvests)
 
-  var future = start, harvests = List<Village>()
+  var future = start, harvests = List<Village>(), low_well_year: Size? = none
   while not future.is_over() {
     // Each harvest so far is listed, and the copy is in the year after the last of them.
     invariant has_each_harvest(start, harvests)
@@ -49,11 +51,15 @@ fn play_out(start: Village, deepens: Bool) -> Outlook {
 
       // As in the game, standing orders are carried out before the player could give any.
       _ = upkeep.keep_wells_deep(edit future)
+      if low_well_year is none and not future.oasis.low_or_dry_wells().is_empty() {
+        low_well_year = future.years_passed()
+      }
+
       if deepens { upkeep.deepen_other_wells(edit future) }
     }
   }
 
-  Outlook { harvests }
+  Outlook { harvests, low_well_year }
 }
 
 // The village as it would be when the game ends.
@@ -65,17 +71,19 @@ pub fn Outlook.last_year(self) -> Entry {
 
 // Returns the year of the first coming harvest at which a warning is true, if there is one.
 pub fn Outlook.first_year(self, warning: Warning) -> Size? {
-  future = try @harvests.first_where(each => warning.is_true_of(each))
-  future.years_passed()
+  match warning {
+    :low_well => @low_well_year
+    :salt => @first_year_when(future => future.oasis.groves_hurt_by_salt() > 0)
+    :palms_die =>
+      @first_year_when(future => future.record.last() is some(entry) and entry.groves_lost > 0)
+    :small_pool =>
+      @first_year_when(future => future.oasis.aquifer.pool_percent() < goal_pool_percent)
+  }
 }
 
-fn Warning.is_true_of(self, future: Village) -> Bool {
-  match self {
-    :low_well => not future.oasis.low_or_dry_wells().is_empty()
-    :salt => future.oasis.groves_hurt_by_salt() > 0
-    :palms_die => future.record.last() is some(entry) and entry.groves_lost > 0
-    :small_pool => future.oasis.aquifer.pool_percent() < goal_pool_percent
-  }
+fn Outlook.first_year_when(self, is_true_of: fn(Village) -> Bool) -> Size? {
+  future = try @harvests.first_where(each => is_true_of(each))
+  future.years_passed()
 }
 
 // Says that these are the harvests of this year and the ones after it, with none left out.

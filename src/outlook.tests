@@ -55,6 +55,25 @@ test "a well that's low now is deepened only after the next harvest, and then ju
   expect outlook.first_year(:low_well) == 7
 }
 
+test "a well that's kept deep is warned of if one deepening isn't enough, or it has no share" {
+  // Its neighbors are kept deep for years, and draw the water far below its bottom.
+  var game = helpers.crowded_village()
+  helpers.plant_round_first_well(edit game)
+  game.set_all_turns(6)
+  for _ in 0..10 {
+    game.wait(1)
+    helpers.deepen_by_hand(edit game, (plot, _) => plot != first_well)
+  }
+
+  (cuts, dug) = each((0, true), (12, false))
+  game.give(first_well, :less, times: cuts)
+  for plot in helpers.neighbors { game.give(plot, :keep_deep) }
+  outlook = Outlook(game, plain)
+  expect helpers.deepened(game, outlook.harvests[1]).has(first_well) == dug
+  expect outlook.harvests[0].oasis.low_or_dry_wells().size == 1
+  expect outlook.first_year(:low_well) == game.year()
+}
+
 test "the pool is warned of at 39%, and not at 40%" {
   var game = helpers.crowded_village()
   helpers.plant_round_first_well(edit game)
@@ -138,4 +157,30 @@ test "seeds that have had the same weather so far have the same outlook" (
   }
 
   expect Outlook(one, assumed) == Outlook(other, assumed)
+}
+
+test "the well warning names the first harvest that leaves one low after I've dug the kept ones" (
+  is_kept_deep: [Bool; 4],
+  assumed: Assumptions,
+  steps: List<Step>,
+) {
+  var game = helpers.crowded_village()
+  for at, plot in helpers.neighbors {
+    if is_kept_deep[at] { game.give(plot, :keep_deep) }
+  }
+
+  for step in steps.first_items(40) { game.follow(step) }
+  outlook = Outlook(game, assumed)
+  years = outlook.harvests.filter_map(future => {
+    var dug = future
+    if not dug.is_over() {
+      helpers.deepen_by_hand(edit dug, (_, shaft) => shaft.is_kept_deep)
+    }
+
+    is_low =
+      dug.oasis.wells().any(((plot, shaft)) => dug.oasis.aquifer.level(plot) - shaft.bottom < 1000)
+    if is_low { dug.years_passed() } else { none }
+  })
+
+  expect outlook.first_year(:low_well) == years.first()
 }

@@ -900,7 +900,28 @@ test "nothing is dug after the harvest that ends the game" {
 test "the outlook carries out standing orders, and compares them with giving none" {
   screen = screen_after("{make_thirsty_farm}y{keep_both_wells}o")
   expect has_line(screen, "Deepening off") and screen.contains(" 10 families, pool 81%")
-  expect has_ending(screen, 21, 51) and has_warnings(screen, "year 2", "never", "never", "never")
+  expect has_ending(screen, 21, 51) and has_warnings(screen, "never", "never", "never", "never")
+}
+
+test "the outlook warns only of a well that standing orders leave low" {
+  (keys, year) = each(
+    ("", "year 2"),
+    ("s", "year 2"),
+    (keep_eastern_well, "year 5"),
+    (keep_both_wells, "never"),
+    // The store won't be able to pay.
+    ("ylxh{keep_eastern_well}", "year 2"),
+  )
+  expect has_fact(
+    screen_after("{make_thirsty_farm}{keys}o" + each("", "d")),
+    "Well low or dry",
+    year,
+  )
+}
+
+test "a well that's kept deep is warned of if the last harvest leaves it low, as nothing is dug" {
+  expect has_fact(screen_after("l+++ah" + "y".repeat(38) + "so"), "Well low or dry", "never")
+  expect has_fact(screen_after("l+++ah" + "y".repeat(39) + "so"), "Well low or dry", "year 40")
 }
 
 test "seed 7's five usual years bear out an outlook with standing orders" {
@@ -914,6 +935,7 @@ test "a visit shows a well before that year's standing order" {
   var player = Player.new()
   second = player.press("{make_thirsty_farm}{keep_eastern_well}o" + each("", "d") + "{down}\r")
   expect has_well(second, 6, store: 19) and is_kept_deep(second, "yes")
+  expect player.mark(eastern_well) == "(!"
   expect has_well(player.press("]"), 8, store: 44)
 }
 
