@@ -45,7 +45,7 @@ harvest's message says how many were. You can undo `s`, but not those deepenings
 saltier, so choose your wells.
 
 Wells go from north to south, and then west to east. One that's at the bedrock, or that the store can't
-pay for, is passed over that year and keeps its order.
+pay for, is passed over that year and keeps its order. The message ends with how many were passed over.
 
 ## The outlook
 Wells and salt take decades to do their harm. `o`, on the map or the record, plays a copy of your
@@ -135,6 +135,8 @@ stand a little above the ground.
 - Carrying them out deepens each low or dry well that has one, and a share above 0, just once, as `d`
   would. A well is passed over only if it's at the bedrock, or what's left in the store can't pay for
   it. Nothing else changes but the store.
+- They count some well as passed over just when one that was due is left as it was. The number itself,
+  and the message that gives it, are only tested.
 - If no well has one, or the game is over, carrying them out changes nothing at all.
 
 **The outlook**
@@ -162,7 +164,7 @@ return, and don't rule out a panic or an endless loop.
   share no well with a farm change nothing in its fields.
 - How much salt drainage carries off, how many families come or leave, and the verdict.
 - When deepening, clearing, changing turns and `s` are allowed, and that no order is taken after the end.
-- Which standing orders go first when dates are short, and the count in the harvest's message. That the
+- Which standing orders go first when dates are short, and that the harvest's message fits. That the
   village fares just as if you'd pressed `d`: generated games are compared, after every order and
   season, with one that's dug by hand.
 - That the outlook comes true. Generated villages are played for nine years, on seeds whose weather is

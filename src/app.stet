@@ -152,8 +152,8 @@ pub fn App.pass_season(edit self) {
   @game.pass_season()
   @notice = :quiet
   if @game.season() == :winter and @game.record.last() is some(entry) {
-    deepened = upkeep.keep_wells_deep(edit @game)
-    @notice = :news(words.harvest_news(entry, deepened))
+    tally = upkeep.keep_wells_deep(edit @game)
+    @notice = :news(words.harvest_news(entry, tally))
   }
 
   if @game.is_over() {

@@ -82,11 +82,24 @@ fn Keeper.order(edit self, plot: Plot, order: Order) {
   }
 }
 
-fn Keeper.pass_season(edit self) {
+// Returns how many wells the keeper dug, and how many more were due.
+fn Keeper.pass_season(edit self) -> (Int, Int) {
   @game.pass_season()
-  if @game.season() == :winter {
-    helpers.deepen_by_hand(edit @game, (plot, _) => @remembered.has(plot))
-  }
+  if @game.season() != :winter { return (0, 0) }
+
+  before = @game
+  due = before.oasis.low_or_dry_wells()
+    .count(((plot, shaft)) => @remembered.has(plot) and shaft.share > 0)
+  helpers.deepen_by_hand(edit @game, (plot, _) => @remembered.has(plot))
+  dug = helpers.deepened(before, @game).size
+  (dug, due - dug)
+}
+
+// Reads the number that comes before these words in the message, or 0 if they aren't in it.
+fn App.told(self, fate: Str) -> Int {
+  :news(text) = @notice else return 0
+  (start, some(_)) = text.cut_text(fate) else return 0
+  start.words().filter_map(word => word.to_int()).last() else panic("it has no count")
 }
 
 type Neighbor = Int where 0 <= it < 4
@@ -108,7 +121,8 @@ test "standing orders do just what I'd do by hand, and without them nothing is d
       }
       :wait => {
         state.pass_season()
-        keeper.pass_season()
+        counts = keeper.pass_season()
+        expect (state.told("deepened"), state.told("passed over")) == counts
       }
     }
 

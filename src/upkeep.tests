@@ -26,6 +26,14 @@ test "standing orders go in that order too, however they were given, and pass ot
   var game = crowded_village()
   for plot in neighbors[first..].reversed() { _ = game.order(plot, :keep_deep) }
   before = game
-  expect keep_wells_deep(edit game) == end - first
+  expect keep_wells_deep(edit game) == Tally { deepened: end - first, passed_over: 4 - end }
   expect deepened(before, game) == neighbors[first..end]
+}
+
+test "a well with no share isn't counted as passed over, though the store is empty" {
+  var game = crowded_village()
+  for column in 1..=3 { _ = game.order(Plot { column, row: 1 }, :plant) }
+  for plot in neighbors { _ = game.order(plot, :keep_deep) }
+  for _ in 0..12 { _ = game.order(neighbors[0], :less) }
+  expect keep_wells_deep(edit game) == Tally { passed_over: 3 }
 }

@@ -876,6 +876,18 @@ test "the message counts the wells that were deepened, and the record leaves the
   expect not player.press("r").contains("deepened")
 }
 
+// The line above the keys.
+fn message(screen: Str) -> Text { screen.lines()[22].trim() }
+
+test "the message ends with how many wells were passed over" {
+  var player = Player.new()
+  expect message(player.press("{make_thirsty_farm}ylxh{keep_eastern_well}y"))
+    == "Year 2 gave 36 baskets. 1 well passed over."
+  expect message(player.press("y")) == "Year 3 gave 66 baskets. 1 well deepened."
+  expect message(screen_after(make_thirsty_farm + "y".repeat(16) + keep_both_wells + "y"))
+    == "Year 17 gave 54 baskets. 1 well deepened. 1 well passed over."
+}
+
 test "standing orders save the thirsty farm, with one deepening each" {
   var player = Player.new(), deepenings = List<(Int, Plot)>()
   _ = player.press(make_thirsty_farm + keep_both_wells)
@@ -894,7 +906,7 @@ test "nothing is dug after the harvest that ends the game" {
   screen = player.press("l+++ah" + "y".repeat(39) + "syr")
   expect player.state.game.is_over() and player.mark(village.first_well) == "(!"
   expect has_well(screen, 4, store: 40) and is_kept_deep(screen, "yes")
-  expect player.press("s") == screen
+  expect player.press("s") == screen and not screen.contains("passed over")
 }
 
 test "the outlook carries out standing orders, and compares them with giving none" {

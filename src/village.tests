@@ -194,7 +194,8 @@ test "a standing order at the bedrock, or too dear, is passed over for a later o
   place.set_site(dear, kept_well(5000))
   place.set_site(cheap, kept_well(500))
   var village = Village { seed: 1, oasis: place, store: each(4, 7) }
-  expect upkeep.keep_wells_deep(edit village) == 1 and village.store < 4
+  expect upkeep.keep_wells_deep(edit village) == upkeep.Tally { deepened: 1, passed_over: 2 }
+  expect village.store < 4
   expect [spent, dear, cheap].map(plot => village.oasis.site(plot))
     == [kept_well(0), kept_well(5000), kept_well(0)]
 }
@@ -206,7 +207,8 @@ test "a standing order digs only under a meter of water, with a share, and while
   bottom = place.aquifer.level(first_well) - water
   place.set_site(first_well, :well(Well { bottom, share, is_kept_deep: true }))
   var village = Village { seed: 1, oasis: place, families }
-  expect upkeep.keep_wells_deep(edit village) == count and village.store == 80 - 8 * count
+  expect upkeep.keep_wells_deep(edit village) == upkeep.Tally { deepened: count }
+  expect village.store == 80 - 8 * count
 }
 
 test "the outlook deepens a well that stays dry once a year, with a standing order or its own" {

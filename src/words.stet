@@ -1,5 +1,9 @@
 // Wording that several parts of the screen share.
+import ./upkeep { Tally }
 import ./village { Entry }
+
+// What the smallest window has room for in a message, after its margin.
+const message_width = 79
 
 pub fn meters(millimeters: Int) -> Text { "{(F64(millimeters) / 1000.0).to_fixed(1)} m" }
 
@@ -18,28 +22,31 @@ pub fn events(entry: Entry) -> Text {
   sentences.join(" ")
 }
 
-pub fn harvest_news(entry: Entry, wells_deepened: Size) -> Text {
-  news = "Year {entry.year} gave {baskets(entry.harvest)}. {events(entry)}"
-  if wells_deepened == 0 { news } else { "{news.trim_end()} {wells(wells_deepened)} deepened." }
+// Uses the fullest wording that fits. Each has all of the counts.
+pub fn harvest_news(entry: Entry, tally: Tally) -> Text {
+  happenings = [events(entry), wells_that(tally.deepened, "deepened")]
+  passed_over = wells_that(tally.passed_over, "passed over")
+  full = joined(["Year {entry.year} gave {baskets(entry.harvest)}."] + happenings + [passed_over])
+  if full.size <= message_width { return full }
+
+  shorter = joined(["Year {entry.year}: {baskets(entry.harvest)}."] + happenings + [passed_over])
+  if shorter.size <= message_width { shorter } else { terse_news(entry, tally) }
+}
+
+fn wells_that(count: Size, fate: Str) -> Text {
+  if count == 0 { "" } else { "{wells(count)} {fate}." }
+}
+
+fn joined(sentences: [Text]) -> Text { sentences.filter(each => not each.is_empty()).join(" ") }
+
+fn terse_news(entry: Entry, tally: Tally) -> Text {
+  var counts: List<Text> = [baskets(entry.harvest)]
+  if entry.arrivals > 0 { counts.push("+{families(entry.arrivals)}") }
+  if entry.arrivals < 0 { counts.push("-{families(-entry.arrivals)}") }
+  if entry.groves_lost > 0 { counts.push("-{groves(entry.groves_lost)}") }
+  if tally.deepened > 0 { counts.push("{tally.deepened} deepened") }
+  if tally.passed_over > 0 { counts.push("{tally.passed_over} passed over") }
+  "Year {entry.year}: {counts.join(", ")}."
 }
 
 expect meters(4260) == "4.3 m" and families(1) == "1 family" and turns(0) == "0 turns"
-
-test "a harvest's news has all that happened, and fits a line of 80 with its margin" {
-  // No family leaves after a harvest of 1,000, so this is about as long as it gets.
-  entry = Entry {
-    year: 39,
-    weather: :usual,
-    harvest: 100,
-    pool_percent: 0,
-    families: 45,
-    arrivals: -45,
-    groves_lost: 100,
-    turns_pumped: 0,
-    salt_in_fields: 0,
-  }
-
-  news = harvest_news(entry, 10)
-  expect news == "Year 39 gave 100 baskets. 45 families left. 100 groves died. 10 wells deepened."
-  expect news.size < 80
-}
