@@ -787,6 +787,15 @@ test "s gives a well a standing order, which is free, digs nothing and can be un
   expect is_kept_deep(player.press("u"), "no") and player.state.game == Village.new(1)
 }
 
+test "s says when no deepening can come, and still gives the order" {
+  (keys, why) = each(
+    ("d".repeat(9), "can go no deeper."),
+    ("-".repeat(12), "won't be deepened while its share is 0."),
+  )
+  screen = screen_after("{keys}s")
+  expect message(screen).ends_with(why) and is_kept_deep(screen, "yes")
+}
+
 test "a second s takes the standing order away" {
   screen = screen_after("ss")
   expect is_kept_deep(screen, "no") and screen.contains("no longer kept deep")
