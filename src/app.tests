@@ -129,3 +129,21 @@ test "standing orders do just what I'd do by hand, and without them nothing is d
     expect without_standing_orders(state.game) == keeper.game
   }
 }
+
+test "s promises a deepening just where a well has a share, and room to go deeper" {
+  (digs, cuts) = (each(0..=9), each(0..=12))
+  var state = App.new(1)
+  for _ in 0..digs { state.order(:dig) }
+  for _ in 0..cuts { state.order(:less) }
+  state.order(:keep_deep)
+  :well(shaft) = state.game.oasis.site(state.cursor) else panic("it's on the first well")
+  :news(told) = state.notice else panic("the order is given")
+
+  _ = orders.plan(state.game.oasis, state.cursor, :dig) catch _ {
+    expect told.ends_with("can go no deeper.") and shaft.is_kept_deep
+    return
+  }
+
+  expect told.contains("is to be deepened") == (shaft.share > 0) and shaft.is_kept_deep
+  expect told.ends_with("won't be deepened while its share is 0.") == (shaft.share == 0)
+}
