@@ -74,6 +74,7 @@
 - A grove counts as hurt by salt once that costs it 5% of its crop.
 - A new well has no standing order, even on the plot of one that had. Deepening a well or changing its
   share doesn't affect it. Any well can be given one, even at the bedrock or with a share of 0.
+  Then `s` says that it can go no deeper, or else that it won't be deepened while its share is 0.
 - Standing orders, and the outlook's deepening, come after a harvest, once the families have eaten and
   come or gone. So a well that's low now waits for the next one. Wells go from north to south, and
   then west to east. One that's at the bedrock, or that the store can't pay for, is passed over that

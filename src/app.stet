@@ -7,6 +7,7 @@ import ./outlook { Assumptions }
 import ./preview { Preview }
 import ./upkeep
 import ./village { Village }
+import ./well { Well }
 import ./words
 
 pub type App {
@@ -96,17 +97,23 @@ fn outcome(order: Order, plot: Plot, site: Site, cost: Size) -> Text {
   match site {
     :well(shaft) if order == :dig =>
       "Dug down to {words.meters(plot.ground() - shaft.bottom)}, for {cost} baskets."
-    :well(shaft) if order == :keep_deep => if shaft.is_kept_deep {
-      "This well is to be deepened after any harvest that leaves it low or dry."
-    } else {
-      "This well is no longer kept deep."
-    }
+    :well(shaft) if order == :keep_deep => standing_order_news(shaft)
     :well(shaft) => "This well may give {words.turns(shaft.share)} a week."
     :grove(_) if order == :plant =>
       "Planted palms, for {cost} baskets. They'll bear in three years."
     :grove(palms) => "This grove is to have {words.turns(palms.turns)} a week."
     :bare | :dead_palms => "Cleared the plot. Press u if that was a slip."
   }
+}
+
+fn standing_order_news(shaft: Well) -> Text {
+  if not shaft.is_kept_deep { return "This well is no longer kept deep." }
+  if shaft.bottom == 0 { return "The order is given, but this well can go no deeper." }
+  if shaft.share == 0 {
+    return "The order is given, but this well won't be deepened while its share is 0."
+  }
+
+  "This well is to be deepened after any harvest that leaves it low or dry."
 }
 
 // Gives every grove the turns of the one under the cursor.
