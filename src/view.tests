@@ -975,3 +975,25 @@ test "any keys can be pressed in a window of any size" (
     expect player.state.game.record.size == player.state.game.seasons_passed / 4
   }
 }
+
+test "planting names the year of the first crop, which is a year later after winter" {
+  (wait, year, harvests) = each(("", 3, [48, 48, 52, 55]), (" ", 4, [48, 48, 48, 52]))
+  var player = Player.new()
+  told = message(player.press("l+ahh{wait}p"))
+  _ = player.press("+yyyy")
+  expect player.state.game.record.map(entry => Int(entry.harvest)) == harvests
+  expect told == "Planted palms, for 8 baskets. They'll first bear in year {year}."
+}
+
+test "palms that are too late to bear are planted all the same" {
+  var player = Player.new()
+  expect message(player.press("l+ahh" + "y".repeat(37) + "p")).ends_with("first bear in year 40.")
+  screen = player.press("u p")
+  expect message(screen) == "Planted palms, for 8 baskets. The game will end before they bear."
+  expect screen.contains("Grove, 0 years old")
+}
+
+test "the help says how old palms are when they bear" {
+  prose = screen_after("?").replace("│", " ").words().list().join(" ")
+  expect prose.contains("palms v bear once they're three years old, and Ψ! is short of water.")
+}
