@@ -147,3 +147,35 @@ test "s promises a deepening just where a well has a share, and room to go deepe
   expect told.contains("is to be deepened") == (shaft.share > 0) and shaft.is_kept_deep
   expect told.ends_with("won't be deepened while its share is 0.") == (shaft.share == 0)
 }
+
+// Returns the first year in which one village harvests more than the other, if there is one.
+fn first_larger_harvest(take one: Village, take other: Village) -> Size? {
+  while not one.is_over() {
+    one.pass_season()
+    other.pass_season()
+    if one.record.last() is some(entry) and other.record.last() is some(without) {
+      if entry.harvest > without.harvest { return entry.year }
+    }
+  }
+
+  none
+}
+
+test "whenever palms are planted, they first bear in the year that I'm told" {
+  // The well is deep enough, and the groves have turns enough, that none goes short.
+  var game = Village.new(1)
+  for _ in 0..2 { _ = game.order(village.first_well, :dig) }
+  game.set_all_turns(4)
+  for _ in 0..4 * village.term_years {
+    var state = App { game, cursor: Plot { column: 10, row: 6 } }
+    state.order(:plant)
+    :news(told) = copy state.notice else panic("the store can pay")
+    state.order(:more)
+    expect told.ends_with(match first_larger_harvest(state.game, game) {
+      some(year) => "They'll first bear in year {year}."
+      none => "The game will end before they bear."
+    })
+
+    game.pass_season()
+  }
+}
