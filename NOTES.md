@@ -27,6 +27,7 @@
 14. A standing order does just what I could have done by hand. The village fares exactly as if I'd
     pressed `d` on those wells first thing each winter.
 15. A game with no standing orders goes as it would if there were no such thing.
+16. Palms that lack nothing first bear in the year that I was told when I planted them.
 
 ## Other rules
 - A year runs from winter to a harvest at the end of autumn, and each season is twelve weeks.
@@ -64,6 +65,8 @@
   and starts again from 0% after a harvest. Young palms show it too.
 - Palms bear 40% of a crop at three years old, 70% at four, and then all of it, which is 12 baskets on
   silt and 10 on gravel.
+- Planting names the year of the first crop: this year plus two in winter, and plus three in any other
+  season. If that's past year 40, it says that the game will end before they bear, and still plants them.
 - Caravans pay 20 baskets a year for the pool at its first size, and in proportion as it shrinks or
   grows. A family eats 6, and a tenth of the store goes bad each year.
 - Up to two families come in a year, if its income would have fed them too and the store holds half a

@@ -1,7 +1,6 @@
 // The state of the interface, and what the player can do to it. This knows nothing about the
 // screen.
 import ./land { Column, Plot, Row }
-import ./oasis { Site }
 import ./orders { Order }
 import ./outlook { Assumptions }
 import ./preview { Preview }
@@ -90,17 +89,17 @@ pub fn App.order(edit self, order: Order) {
   }
 
   @before_orders.push((before, @cursor))
-  @notice = :news(outcome(order, @cursor, @game.oasis.site(@cursor), cost))
+  @notice = :news(outcome(order, @cursor, @game, cost))
 }
 
-fn outcome(order: Order, plot: Plot, site: Site, cost: Size) -> Text {
-  match site {
+fn outcome(order: Order, plot: Plot, game: Village, cost: Size) -> Text {
+  match game.oasis.site(plot) {
     :well(shaft) if order == :dig =>
       "Dug down to {words.meters(plot.ground() - shaft.bottom)}, for {cost} baskets."
     :well(shaft) if order == :keep_deep => standing_order_news(shaft)
     :well(shaft) => "This well may give {words.turns(shaft.share)} a week."
     :grove(_) if order == :plant =>
-      "Planted palms, for {cost} baskets. They'll bear in three years."
+      "Planted palms, for {cost} baskets. {first_crop_news(game.first_crop_year())}"
     :grove(palms) => "This grove is to have {words.turns(palms.turns)} a week."
     :bare | :dead_palms => "Cleared the plot. Press u if that was a slip."
   }
@@ -114,6 +113,11 @@ fn standing_order_news(shaft: Well) -> Text {
   }
 
   "This well is to be deepened after any harvest that leaves it low or dry."
+}
+
+fn first_crop_news(year: Size) -> Text {
+  if year > village.term_years { return "The game will end before they bear." }
+  "They'll first bear in year {year}."
 }
 
 // Gives every grove the turns of the one under the cursor.

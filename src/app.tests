@@ -163,19 +163,24 @@ fn first_larger_harvest(take one: Village, take other: Village) -> Size? {
 
 test "whenever palms are planted, they first bear in the year that I'm told" {
   // The well is deep enough, and the groves have turns enough, that none goes short.
-  var game = Village.new(1)
-  for _ in 0..2 { _ = game.order(village.first_well, :dig) }
-  game.set_all_turns(4)
+  var games = List.filled_by(4, seed => Village.new(seed + 1))
+  for edit game in games {
+    for _ in 0..2 { _ = game.order(village.first_well, :dig) }
+    game.set_all_turns(4)
+  }
+
   for _ in 0..4 * village.term_years {
+    // Each seed has lean years, in which it can't afford a grove.
+    game = games.first_where(each => each.store >= 8) else panic("one of them can pay")
     var state = App { game, cursor: Plot { column: 10, row: 6 } }
     state.order(:plant)
-    :news(told) = copy state.notice else panic("the store can pay")
+    :news(told) = copy state.notice else panic("they're planted")
     state.order(:more)
     expect told.ends_with(match first_larger_harvest(state.game, game) {
       some(year) => "They'll first bear in year {year}."
       none => "The game will end before they bear."
     })
 
-    game.pass_season()
+    for edit each in games { each.pass_season() }
   }
 }

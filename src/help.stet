@@ -36,7 +36,7 @@ pub fn show() {
   )
   ui.text(
     "Three turns a week slake a grove, but all their salt stays behind. A fourth drains through, and "
-      + "rinses the soil. Young palms v bear from their third year, and Ψ! is short of water."
+      + "rinses the soil. Young palms v bear once they're three years old, and Ψ! is short of water."
   )
   ui.column(
     () => for pair in keys.chunks(2) {

@@ -66,6 +66,11 @@ pub fn Village.year(self) -> Size { @years_passed() + 1 }
 // The season that's about to pass. A year runs from winter to the harvest at the end of autumn.
 pub fn Village.season(self) -> Season { Season.all[@seasons_passed % 4] }
 
+// The year of the first harvest at which palms that are planted now will be old enough to bear.
+pub fn Village.first_crop_year(self) -> Size {
+  @year() + if @season() == :winter { 2 } else { 3 }
+}
+
 pub fn Village.weather(self) -> Weather {
   match @forecast {
     some(assumed) => assumed.weather_in(@year())
