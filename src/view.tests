@@ -997,3 +997,11 @@ test "the help says how old palms are when they bear" {
   prose = screen_after("?").replace("│", " ").words().list().join(" ")
   expect prose.contains("palms v bear once they're three years old, and Ψ! is short of water.")
 }
+
+test "a well that has just gone low reads 0.9 m" {
+  var player = Player.new()
+  expect has_fact(player.press("l+++ah" + " ".repeat(14)), "Water in it", "1.0 m")
+  expect player.mark(village.first_well) == "()"
+  screen = player.press(" ")
+  expect player.mark(village.first_well) == "(!" and has_fact(screen, "Water in it", "0.9 m")
+}
