@@ -33,3 +33,28 @@ test "the map marks just the wells that are counted as low or dry" (
   expect warnings(place).join("")
     == if marked == 0 { "" } else { "! {marked.with_noun("well", "wells")} low or dry" }
 }
+
+// Reads "Water in it" off a well's facts. The game and its visits both show these.
+fn reading(place: Oasis, plot: Plot, shaft: Well) -> Text {
+  var session = ui.Session.new((width, 8))
+  frame = session.render((edit provider) => with ui.View = edit provider {
+    well_facts(place, plot, shaft)
+  })
+
+  frame.text().lines()[1].trim_prefix("Water in it").trim()
+}
+
+test "a well never reads more than it holds, and reads a meter or more just when it's sound" {
+  (place, plot) = (Oasis.new(), village.first_well)
+  level = place.aquifer.level(plot)
+  for depth in -100..=2100 {
+    shaft = Well { bottom: level - depth }
+    shown = reading(place, plot, shaft)
+    expect (shown == "dry") == (shaft.condition(level) == :dry)
+    if shown == "dry" { continue }
+
+    tenths = shown.trim_suffix(" m").replace(".", "").to_int() else panic("it isn't a figure")
+    expect (tenths >= 10) == (shaft.condition(level) == :sound)
+    expect 100 * tenths <= depth < 100 * (tenths + 1)
+  }
+}
