@@ -28,6 +28,7 @@
     pressed `d` on those wells first thing each winter.
 15. A game with no standing orders goes as it would if there were no such thing.
 16. Palms that lack nothing first bear in the year that I was told when I planted them.
+17. A well reads 1.0 m or more just when it's marked `()`.
 
 ## Other rules
 - A year runs from winter to a harvest at the end of autumn, and each season is twelve weeks.
@@ -40,6 +41,8 @@
   more than its share, which is from 0 to 24 a week in steps of two.
 - A well is dry when less than a whole turn stands in it, and otherwise low when less than a meter
   does. Its share has no bearing on that, and it has the same mark in all three views.
+- "Water in it" is rounded down to a tenth of a meter, in visits too, and a dry well reads "dry". Other
+  depths are rounded to the nearest tenth.
 - A grove asks for 0 to 6 turns a week, and starts with 3. Each turn comes from the well in reach that
   has most to spare. First turns are given before second ones, and so on.
 - A grove is marked as short of water if it got fewer turns last week than it asked for then.

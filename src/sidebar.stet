@@ -60,7 +60,7 @@ fn well_facts(place: Oasis, plot: Plot, shaft: Well) {
   heading("Well, {words.meters(plot.ground() - shaft.bottom)} deep")
   fact(
     "Water in it",
-    if condition == :dry { "dry" } else { words.meters(level - shaft.bottom) },
+    if condition == :dry { "dry" } else { words.meters_rounded_down(level - shaft.bottom) },
     is_bad: condition != :sound,
   )
   fact("Share (+/-)", words.turns(shaft.share))

@@ -167,8 +167,8 @@ test "the header and the sidebar give the game's own numbers" {
   expect pool == 96 and screen.contains("Winter, year 4 of 40 (dry)")
   expect screen.contains("{game.families} families   {game.store} baskets   pool {pool}%")
 
-  level = water.level(village.first_well)
-  expect has_fact(screen, "Water in it", words.meters(level - (village.first_well.ground() - 6000)))
+  depth = water.level(village.first_well) - (village.first_well.ground() - 6000)
+  expect has_fact(screen, "Water in it", "{depth / 1000}.{depth / 100 % 10} m")
   expect has_fact(screen, "Water has fallen", words.meters(water.fall(village.first_well)))
   expect has_fact(screen, "Share", "10 turns") and has_fact(screen, "Deepen", "8 baskets")
   expect has_fact(screen, "Eats in a year", "{6 * game.families} baskets")
@@ -1004,4 +1004,14 @@ test "a well that has just gone low reads 0.9 m" {
   expect player.mark(village.first_well) == "()"
   screen = player.press(" ")
   expect player.mark(village.first_well) == "(!" and has_fact(screen, "Water in it", "0.9 m")
+}
+
+test "in a visit too, a well reads a meter or more just when it's marked as sound" {
+  var player = Player.new()
+  _ = player.press("l+++aho\r")
+  for _ in 0..village.term_years {
+    expect player.press("").contains("Water in it            1.")
+      == (player.mark(village.first_well) == "()")
+    _ = player.press("]")
+  }
 }

@@ -7,6 +7,8 @@ const message_width = 79
 
 pub fn meters(millimeters: Int) -> Text { "{(F64(millimeters) / 1000.0).to_fixed(1)} m" }
 
+pub fn meters_rounded_down(millimeters: Int) -> Text { meters(millimeters.floor_div(100) * 100) }
+
 pub fn turns(count: Int) -> Text { count.with_noun("turn", "turns") }
 pub fn baskets(count: Int) -> Text { count.with_noun("basket", "baskets") }
 pub fn wells(count: Int) -> Text { count.with_noun("well", "wells") }
