@@ -1,4 +1,5 @@
 // What the tests of several modules share.
+import colors { ColorSupport }
 import extra/tui { Frame, Run, Style }
 import ./grove { Grove }
 import ./land { Plot, plots }
@@ -78,4 +79,17 @@ pub fn cells(frame: Frame) -> List<List<Run>> {
 // Returns a cell as a terminal without color shows it.
 pub fn without_color(cell: Run) -> Run {
   Run { ..cell, style: Style { ..cell.style, color: :usual, background: :usual } }
+}
+
+// Returns the cells as a terminal with these colors shows them. Any that's all one color comes back
+// as a blank, since its character can't be seen.
+pub fn cells_seen(frame: Frame, palette: ColorSupport) -> List<List<Run>> {
+  var display = tui.Display.new(tui.Modes { palette })
+  var terminal = tui.Pane.new(frame.columns, frame.rows, 0)
+  _ = terminal.push(display.draw(frame))
+  cells(terminal.frame(0)).map(row => row.map(cell => {
+    ink = cell.style.color
+    is_solid = ink != :usual and (cell.text == "█" or ink == cell.style.background)
+    if is_solid { Run { text: " ", style: Style { background: ink } } } else { cell }
+  }))
 }

@@ -1,4 +1,5 @@
 // A Session runs the view with no terminal.
+import colors { ColorSupport }
 import ./climate { Season }
 import ./grove { Turns }
 import ./helpers
@@ -1013,5 +1014,17 @@ test "in a visit too, a well reads a meter or more just when it's marked as soun
     expect player.press("").contains("Water in it            1.")
       == (player.mark(village.first_well) == "()")
     _ = player.press("]")
+  }
+}
+
+test "fresh and brackish water look different with 16 colors or none, as the legend shows" {
+  var player = Player.new()
+  legend = player.press("ddddd").lines()[12]
+  seen = helpers.cells_seen(player.frame(), each(ColorSupport.no_color, :ansi16))
+  (fresh, brackish) = (seen[18][map.gutter], seen[20][map.gutter])
+  expect fresh != brackish and seen[21][map.gutter] == brackish
+
+  for (name, water) in [(" fresh", fresh), (" brackish", brackish)] {
+    expect seen[12][legend.cut_text(name).0.char_count() - 1] == water
   }
 }
