@@ -1,3 +1,4 @@
+import colors { ColorSupport }
 import ./helpers
 import ./village { Village }
 import ./well { Well }
@@ -96,4 +97,44 @@ test "a cell shows the top of the water to an eighth, with the hollow above it" 
   expect cell(core, 22_000, 2000) == ("░", paint.hollow.on(paint.hollow))
   expect cell(core, 24_000, 2000) == ("▄", paint.hollow.on(paint.silt))
   expect cell(core, 12_000, 2000) == ("▄", paint.brine.on(paint.water))
+}
+
+fn look(core: Core, base: Int, height: Int, palette: ColorSupport) -> Run {
+  (glyph, style) = cell(core, base, height)
+  var frame = Frame.new((2, 1))
+  frame.put(0, 0, "{glyph}|", style)
+  helpers.cells_seen(frame, palette)[0][0]
+}
+
+test "on any terminal, no cell of brackish water looks like one without any, however full it is" {
+  palette = each(ColorSupport.all)
+  var salty = List<Run>(), sweet = List<Run>()
+  for base in 11_000..=13_400 by 200 {
+    for level in 11_000..=15_200 by 200 {
+      for first_level in [level, 20_000] {
+        water = (level - base).clamp(0, 1600)
+        brackish = (13_000 - base).clamp(0, water)
+        seen =
+          look(Core { ground: 30_000, first_level, level, pool_surface: 0 }, base, 1600, palette)
+        if brackish == 0 { sweet.push_unique(seen) }
+
+        // A cell can't show three layers. So at the top of the water, it has the commoner kind.
+        if 2 * brackish > water or (brackish > 0 and water == 1600) { salty.push_unique(seen) }
+      }
+    }
+  }
+
+  expect not salty.is_empty() and salty.filter(seen => sweet.has(seen)) == []
+}
+
+test "on any terminal, the legend shows each layer just as the cutaway does" {
+  palette = each(ColorSupport.all)
+  var frame = Frame.new((gutter + 2 * land.columns, 1))
+  for run in legend() { frame.append(run.text, run.style) }
+
+  core = Core { ground: 30_000, first_level: 25_000, level: 20_000, pool_surface: 0 }
+  for (name, base) in [(" brackish", 11_000), (" fresh", 13_000), (" hollow", 20_000)] {
+    column = frame.text().cut_text(name).0.char_count() - 1
+    expect helpers.cells_seen(frame, palette)[0][column] == look(core, base, 2000, palette)
+  }
 }
