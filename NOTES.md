@@ -56,6 +56,9 @@
   fields' salt closer together. So the fresher water goes to the saltier field.
 - A turn brings 2 units of salt, and 1 more for each 3 m, or part of that, by which the well's bottom is
   below the brackish level, 13 m above the bedrock.
+- The cutaway draws fresh water solid and brackish water dotted, with or without color, and its legend
+  has the same cells. The dots rise to the brackish level, or to the top of the water if that's lower, to
+  a quarter of a row. A cell that has the top of the water and both kinds shows the commoner one.
 - A field drains only what it can't hold. Over a usual year, that takes more than three turns a week.
   Drainage leaves the oasis with its salt, and doesn't return to the groundwater.
 - Salt costs nothing up to 1,200 units, and the whole crop at 5,200. Thirst costs the whole crop when

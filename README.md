@@ -35,7 +35,8 @@ with salt.
 In a window under 104 columns wide, the salt and fall views have no room for a gap between numbers.
 There, each plot is two characters wide, and every other column of numbers is bold and underlined.
 
-In the cutaway, the pool isn't drawn to scale. It's drawn deeper, so that its fall is easy to see.
+In the cutaway, `█` is fresh water and `⣿` is brackish, which begins 13 m above the bedrock. The pool
+isn't drawn to scale. It's drawn deeper, so that its fall is easy to see.
 
 ## Standing orders
 `s` on a well has it kept deep, as its sidebar then says. That's free, and digs nothing at once. After

@@ -14,6 +14,10 @@ const full_pool_depth = 3 * meter
 // A cell whose lower eighths, from none to all, are in the ink's color.
 pub const eighths: List<Text> = [" ", "▁", "▂", "▃", "▄", "▅", "▆", "▇", "█"]
 
+// Brackish water is drawn with grains of salt, which can be seen on any terminal. These fill a
+// cell's lower quarters, from none to all.
+const grains: List<Text> = [" ", "⣀", "⣤", "⣶", "⣿"]
+
 type Layer = sky | earth | hollow | fresh | brackish | pool
 
 fn Layer.tint(self) -> Tint {
@@ -27,14 +31,26 @@ fn Layer.tint(self) -> Tint {
   }
 }
 
-// What a cell that's all one layer holds. It can only be seen on a terminal without color.
+// What a cell that's all one layer holds. Only the grains can be seen on a terminal with color.
 fn Layer.fill(self) -> Str {
   match self {
     :sky => " "
     :earth => "."
     :hollow => "░"
-    :fresh | :brackish | :pool => "█"
+    :fresh | :pool => "█"
+    :brackish => grains[4]
   }
+}
+
+// Draws a cell that has this layer in its lowest `split` eighths, and `upper` in the rest.
+fn Layer.under(self, upper: Layer, split: Size) -> (Text, Style) {
+  if self == :brackish {
+    behind = if split > 4 { self } else { upper }
+    return (grains[split.ceil_div(2)], paint.chalk.on(behind.tint()))
+  }
+
+  glyph: Str = if split == 8 { @fill() } else { eighths[split] }
+  (glyph, @tint().on(upper.tint()))
 }
 
 fn Layer.is_wet(self) -> Bool { self is :fresh | :brackish | :pool }
@@ -133,9 +149,7 @@ fn cell(core: Core, base: Int, height: Int) -> (Text, Style) {
     else layers.find_where(layer => layer != layers[0])
     else 8
   (lower, upper) = (layers[(split - 1) / 2], layers[min((split + 7) / 2, 7)])
-
-  glyph: Str = if split == 8 { lower.fill() } else { eighths[split] }
-  (glyph, lower.tint().on(upper.tint()))
+  lower.under(upper, split)
 }
 
 fn draw_site(edit frame: Frame, place: Oasis, plot: Plot, window: Window, core: Core, x: Int) {
@@ -174,15 +188,10 @@ fn draw_site(edit frame: Frame, place: Oasis, plot: Plot, window: Window, core: 
 
 pub fn legend() -> List<Run> {
   var runs: List<Run> = [Run { text: "Cutaway (m)", style: Style { bold: true } }]
-  for (tint, name) in [
-    (paint.water, "fresh"),
-    (paint.brine, "brackish"),
-    (paint.hollow, "hollow"),
-    (paint.chalk, "salt"),
-  ] {
-    runs.push(Run { text: " ■", style: Style { color: tint.color() } })
-    runs.push(Run { text: " {name}" })
+  for layer in [Layer.fresh, :brackish, :hollow] {
+    (text, style) = layer.under(layer, 8)
+    runs.extend([Run { text: " " }, Run { text, style }, Run { text: " {layer.name}" }])
   }
 
-  runs
+  runs + [Run { text: " ■", style: Style { color: paint.chalk.color() } }, Run { text: " salt" }]
 }

@@ -96,7 +96,14 @@ test "a cell shows the top of the water to an eighth, with the hollow above it" 
   expect cell(core, 20_000, 2000) == ("▃", paint.water.on(paint.hollow))
   expect cell(core, 22_000, 2000) == ("░", paint.hollow.on(paint.hollow))
   expect cell(core, 24_000, 2000) == ("▄", paint.hollow.on(paint.silt))
-  expect cell(core, 12_000, 2000) == ("▄", paint.brine.on(paint.water))
+}
+
+test "grains fill the part of a cell that's brackish, to a quarter" {
+  core = Core { ground: 30_000, first_level: 25_000, level: 20_750, pool_surface: 0 }
+  expect cell(core, 11_000, 2000) == ("⣿", paint.chalk.on(paint.brine))
+  expect cell(core, 11_500, 2000) == ("⣶", paint.chalk.on(paint.brine))
+  expect cell(core, 12_000, 2000) == ("⣤", paint.chalk.on(paint.water))
+  expect cell(Core { ..core, level: 10_500 }, 10_000, 2000) == ("⣀", paint.chalk.on(paint.hollow))
 }
 
 fn look(core: Core, base: Int, height: Int, palette: ColorSupport) -> Run {
