@@ -16,7 +16,7 @@ It needs a window of 80 by 24, and draws larger pictures in a larger one.
 | arrows, or `h` `j` `k` `l` | Move on the map. The cutaway follows the cursor's row |
 | `d` | Dig a well, or deepen one |
 | `s` | Give a well a standing order to be kept deep, or take that away |
-| `p` | Plant palms |
+| `p` | Plant palms, and be told the year of their first crop |
 | `+` `-` | Change a grove's turns, or a well's share of the pumping |
 | `a` | Give every grove this grove's turns |
 | `x` | Clear a plot |
@@ -173,7 +173,10 @@ return, and don't rule out a panic or an endless loop.
 - That the outlook deepens each well that it should, once and in order, and its warnings, its
   comparison and its speed with 60 groves and 10 wells.
 - The screens and the keys, including the map's colors, and that it marks just the wells that the
-  sidebar counts as low or dry.
+  sidebar counts as low or dry. A well's reading is checked against its mark at every millimeter up to
+  2 m, and fresh water against brackish on an emulated terminal with each range of colors.
+- What `s` promises, and that palms first bear in the year that you're told. That's played out for each
+  of the 160 seasons.
 - The balance. Simple keepers play whole games, in which a modest village meets the goal, a greedy one
   dries the pool and a stingy one is ruined by salt. A separate search, which the tests don't
   repeat, found a win for each seed below 2,000. It isn't known that every seed has one.

@@ -59,6 +59,13 @@ test "a new village doesn't bring back the weather of the last few" {
   expect seeds.size == 4
 }
 
+test "the next seed comes from this one's last five digits" {
+  (seed, next) = each((7, 8), (99_999, 0), (20_270_108, 70_109), (-2, 99_999))
+  var state = App.new(seed)
+  state.restart()
+  expect state.game.seed == next
+}
+
 // Takes away every standing order, so that a village can be compared with one that never had any.
 fn without_standing_orders(take game: Village) -> Village {
   for (plot, shaft) in game.oasis.wells() {

@@ -28,6 +28,12 @@ test "salt kills palms however well they're watered" {
   expect grove.live_year(100, 100) == 0 and grove.live_year(100, 100) == 0 and grove.is_dead()
 }
 
+test "a harvest that merely rounds to no baskets doesn't count toward a grove's death" {
+  var grove = Grove.new(10)
+  expect grove.harvest(12, 99) == 0 and grove.harvest(12, 100) == 0 and not grove.is_dead()
+  expect grove.harvest(12, 100) == 0 and grove.is_dead()
+}
+
 test "a grove is short only after a week with too few turns" {
   var grove = Grove.new()
   expect not grove.is_short()
