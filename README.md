@@ -136,8 +136,8 @@ stand a little above the ground.
 - Carrying them out deepens each low or dry well that has one, and a share above 0, just once, as `d`
   would. A well is passed over only if it's at the bedrock, or what's left in the store can't pay for
   it. Nothing else changes but the store.
-- They count some well as passed over just when one that was due is left as it was. The number itself,
-  and the message that gives it, are only tested.
+- The count of wells passed over is above 0 just when a well that should have been deepened wasn't.
+  The exact counts, and the message that gives them, are only tested.
 - If no well has one, or the game is over, carrying them out changes nothing at all.
 
 **The outlook**
@@ -175,8 +175,8 @@ return, and don't rule out a panic or an endless loop.
 - The screens and the keys, including the map's colors, and that it marks just the wells that the
   sidebar counts as low or dry. A well's reading is checked against its mark at every millimeter up to
   2 m, and fresh water against brackish on an emulated terminal with each range of colors.
-- What `s` promises, and that palms first bear in the year that you're told. That's played out for each
-  of the 160 seasons.
+- What `s` promises, and that palms first bear in the year that you're told, in whichever of the 160
+  seasons they're planted.
 - The balance. Simple keepers play whole games, in which a modest village meets the goal, a greedy one
   dries the pool and a stingy one is ruined by salt. A separate search, which the tests don't
   repeat, found a win for each seed below 2,000. It isn't known that every seed has one.
