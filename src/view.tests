@@ -1,36 +1,15 @@
-// A Session runs the view with no terminal.
 import colors { ColorSupport }
 import ./climate { Season }
 import ./grove { Turns }
 import ./helpers
 import ./outlook { Outlook }
+import ./screens/player {
+  Player, cut_share_to_10, cutaway_bottom, cutaway_legend_row, down, eastern_well, escape,
+  first_four, first_well_row, has_ending, has_fact, has_line, has_warnings, left, listed_years,
+  make_eastern_farm, make_thirsty_farm, map_top, message, right, screen_after, to_eastern_well,
+  to_western_well, up,
+}
 import ./well { turn_water }
-
-const left = "\x1b[D"
-const up = "\x1b[A"
-const down = "\x1b[B"
-const escape = "\x1b"
-
-type Player { state: App, session: ui.Session }
-
-fn Player.new(size: (Int, Int) = (80, 24)) -> Player {
-  Player { state: App.new(1), session: ui.Session.new(size) }
-}
-
-// Returns the text on the screen after these keys are typed.
-fn Player.press(edit self, keys: Str) -> Text {
-  @session.send_keys(keys)
-  @frame().text()
-}
-
-fn Player.frame(edit self) -> tui.Frame {
-  @session.render((edit provider) => with ui.View = edit provider { show(edit @state) })
-}
-
-fn screen_after(keys: Str) -> Text {
-  var player = Player.new()
-  player.press(keys)
-}
 
 test "a game opens with one well, four groves and a full pool" {
   screen = screen_after("")
@@ -89,12 +68,8 @@ test "the cursor stops at the edges" {
 }
 
 test "each key that moves the cursor goes its own way" {
-  (keys, column, row) = each(
-    (["h", left], 10, 6),
-    (["l", "\x1b[C"], 12, 6),
-    (["k", up], 11, 5),
-    (["j", "\x1b[B"], 11, 7),
-  )
+  (keys, column, row) =
+    each((["h", left], 10, 6), (["l", right], 12, 6), (["k", up], 11, 5), (["j", down], 11, 7))
   for key in keys {
     var player = Player.new()
     _ = player.press(key)
@@ -107,7 +82,7 @@ test "a larger window has larger plots, and the cutaway stays lined up with the 
   var player = Player.new(size)
   lines = player.press("").lines().map(line => line.char_list())
   column = map.gutter + 11 * width + (width - 2) / 2
-  expect lines[2 + 6 * height + height / 2][column..column + 2] == ['(', ')']
+  expect lines[map_top + 6 * height + height / 2][column..column + 2] == ['(', ')']
   expect lines.count(line => line.get(column) == '╥') == 1
 }
 
@@ -120,17 +95,17 @@ test "v shows the fall of the water and then the salt, in numbers" {
   var player = Player.new()
   _ = player.press("yyyy")
   expect player.press("v").contains("meters that the water has fallen")
-  expect player.press("").lines()[8].contains(" 1() 1 1")
+  expect player.press("").lines()[first_well_row].contains(" 1() 1 1")
   salt = player.state.game.oasis.soil(land.Plot { column: 12, row: 6 }).salt
-  expect salt / 100 == 11 and player.press("v").lines()[8].contains("()1111")
+  expect salt / 100 == 11 and player.press("v").lines()[first_well_row].contains("()1111")
   expect player.press("v").count("Ψ3") == 4
 }
 
 test "two fields of 29 don't read as 2929, even without color" {
   var player = Player.new()
   _ = player.press("y".repeat(12) + "vv" + each("", "l", "ll"))
-  cells =
-    helpers.cells(player.frame())[2 + 6][map.gutter + 2 * 12..][..4].map(helpers.without_color)
+  cells = helpers.cells(player.frame())[first_well_row][map.gutter + 2 * 12..][..4]
+    .map(helpers.without_color)
   expect cells.map(cell => cell.text) == ["2", "9", "2", "9"]
   expect cells[0].style == cells[1].style and cells[2].style == cells[3].style
   expect cells[1].style != cells[2].style
@@ -140,13 +115,8 @@ test "the map is underlined only where numbers have no gap between them" {
   (columns, keys) = (each(80, 103, 104), each("", "v", "vv"))
   var player = Player.new((columns, 24))
   _ = player.press("yyyy{keys}")
-  row = helpers.cells(player.frame())[2 + 6][..map.gutter + 2 * land.columns]
+  row = helpers.cells(player.frame())[first_well_row][..map.gutter + 2 * land.columns]
   expect row.any(cell => cell.style.underline) == (columns < 104 and keys != "")
-}
-
-// Whether some line has this name and then this value.
-fn has_fact(screen: Str, name: Str, value: Str) -> Bool {
-  screen.lines().any(line => line.contains(name) and line.trim_end().ends_with(" {value}"))
 }
 
 test "the sidebar describes the plot under the cursor" {
@@ -200,21 +170,14 @@ test "a well that its neighbors have dried up says so, on the map and in the sid
   expect has_fact(screen_after("dddd"), "Salt in a turn", "3")
 }
 
-// Returns the two characters that the map has for a plot.
-fn Player.mark(edit self, plot: land.Plot) -> Text {
-  line = @press("").lines()[2 + plot.row].char_list()
-  column = map.gutter + 2 * plot.column
-  "{line[column]}{line[column + 1]}"
-}
-
 test "a low well is marked in every view, until it's deepened" {
-  (first, eastern) = (village.first_well, land.Plot { column: 20, row: 6 })
+  first = village.first_well
   var player = Player.new()
-  _ = player.press(each("", "v", "vv") + "llllllllldkplpjpjphphp+++ahhhhhhhhk")
+  _ = player.press(each("", "v", "vv") + make_thirsty_farm)
   expect player.press("yy").contains("1 well low or dry")
-  expect player.mark(eastern) == "(!" and player.mark(first) == "()"
+  expect player.mark(eastern_well) == "(!" and player.mark(first) == "()"
   expect player.press("yy").contains("2 wells low or dry")
-  expect player.mark(eastern) == "(!" and player.mark(first) == "(!"
+  expect player.mark(eastern_well) == "(!" and player.mark(first) == "(!"
   expect player.press("d").contains("1 well low or dry") and player.mark(first) == "()"
   expect player.press("u").contains("2 wells low or dry") and player.mark(first) == "(!"
 }
@@ -230,17 +193,6 @@ test "groves that die are reported at the harvest, on the map and in the record"
 test "the cutaway follows the cursor's row" {
   expect screen_after("").count("╥") == 1 and screen_after(each("j", "k")).count("╥") == 0
 }
-
-// Each of these starts and ends with the cursor on the first well.
-const cut_share_to_10 = "-------"
-const make_eastern_farm = "llllllllldkplpjpjphphp" + "khhhhhhhh"
-
-const first_four: List<land.Plot> = [
-  land.Plot { column: 12, row: 5 },
-  land.Plot { column: 12, row: 6 },
-  land.Plot { column: 13, row: 6 },
-  land.Plot { column: 12, row: 7 },
-]
 
 fn Player.salt_of_first_four(self) -> List<Size> {
   first_four.map(plot => @state.game.oasis.soil(plot).salt)
@@ -484,30 +436,6 @@ test "whatever was pressed, q quits at once only if the game is untouched" (pres
   if player.session.has_quit() { expect player.state.game == Village.new(1) }
 }
 
-// Whether some line begins with these words, however they're spaced.
-fn has_line(screen: Str, start: Str) -> Bool {
-  screen.lines().any(line => "{line.words().list().join(" ")} ".starts_with("{start} "))
-}
-
-fn has_ending(screen: Str, families: Int, pool: Int) -> Bool {
-  screen.contains("Families {families}, goal 28") and screen.contains("Pool {pool}%, goal 40%")
-}
-
-fn has_warnings(screen: Str, low_well: Str, salt: Str, palms_die: Str, small_pool: Str) -> Bool {
-  has_fact(screen, "Well low or dry", low_well)
-    and has_fact(screen, "Salt hurts", salt)
-    and has_fact(screen, "Palms die", palms_die)
-    and has_fact(screen, "Pool under 40%", small_pool)
-}
-
-// Returns the year that's highlighted in the outlook's list after these keys.
-fn Player.year_after(edit self, keys: Str) -> Int? {
-  _ = @press(keys)
-  highlighted = ui.highlighted_text(@frame())
-  [_header, row] = highlighted.lines() else return none
-  (try row.words().first()).to_int()
-}
-
 test "the outlook of a new village ends in sand and salt" {
   screen = screen_after("o")
   expect screen.contains("The outlook") and screen.contains("Sand and salt")
@@ -517,7 +445,7 @@ test "the outlook of a new village ends in sand and salt" {
 }
 
 test "seed 7 has the same outlook, and its five usual years bear it out" {
-  var player = Player { ..Player.new(), state: App.new(7) }
+  var player = Player.new(seed: 7)
   foreseen = player.press("o")
   expect foreseen == screen_after("o")
 
@@ -644,9 +572,6 @@ test "the outlook says what it assumes" {
   expect has_line(screen, "Drought {weather}") and has_line(screen, "Deepening {orders}")
 }
 
-// This makes the eastern farm, and gives every grove six turns.
-const make_thirsty_farm = "llllllllldkplpjpjphphp+++ahhhhhhhhk"
-
 test "a thirsty farm is warned of a low well, salt and dying palms" {
   screen = screen_after("{make_thirsty_farm}o")
   expect has_warnings(screen, "year 2", "year 6", "year 23", "never") and has_ending(screen, 10, 81)
@@ -676,15 +601,6 @@ test "the last year's outlook comes true, and a new village starts with the swit
   expect listed_years(ended).last() == years[0] and player.press("o") == ended
   expect has_line(player.press("no"), "Drought off") and has_line(player.press(""), "Deepening off")
 }
-
-// Returns the rows of the record's or the outlook's list that are in view.
-fn listed_years(screen: Str) -> List<Text> {
-  rows = screen.lines().filter(line => line.words().get(1) is some("wet" | "usual" | "dry"))
-  rows.map(row => Text(row.trim_suffix("┃").trim_end()))
-}
-
-const eastern_well = Plot { column: 20, row: 6 }
-const to_eastern_well = "lllllllll"
 
 test "a visit shows which well fails, and which groves die" {
   var player = Player.new()
@@ -826,8 +742,6 @@ test "the help explains s, and a well's sidebar loses no line for it" {
   expect has_fact(screen_after("s"), "Water has fallen", "0.0 m")
 }
 
-const to_western_well = "hhhhhhhhh"
-
 // These start with the cursor on the western well. The second ends there too.
 const keep_eastern_well = to_eastern_well + "s"
 const keep_both_wells = keep_eastern_well + to_western_well + "s"
@@ -885,9 +799,6 @@ test "the message counts the wells that were deepened, and the record leaves the
   expect player.press("{make_thirsty_farm}yyy{keep_both_wells}y").contains(" 2 wells deepened.")
   expect not player.press("r").contains("deepened")
 }
-
-// The line above the keys.
-fn message(screen: Str) -> Text { screen.lines()[22].trim() }
 
 test "the message ends with how many wells were passed over" {
   var player = Player.new()
@@ -947,7 +858,7 @@ test "a well that's kept deep is warned of if the last harvest leaves it low, as
 }
 
 test "seed 7's five usual years bear out an outlook with standing orders" {
-  var player = Player { ..Player.new(), state: App.new(7) }
+  var player = Player.new(seed: 7)
   foreseen = listed_years(player.press("{make_thirsty_farm}{keep_both_wells}o"))
   expect listed_years(player.press("oyyyyyr")) == foreseen[..5]
   expect foreseen[..5] != listed_years(screen_after("{make_thirsty_farm}o"))[..5]
@@ -1019,12 +930,14 @@ test "in a visit too, a well reads a meter or more just when it's marked as soun
 
 test "fresh and brackish water look different with 16 colors or none, as the legend shows" {
   var player = Player.new()
-  legend = player.press("ddddd").lines()[12]
+  legend = player.press("ddddd").lines()[cutaway_legend_row]
   seen = helpers.cells_seen(player.frame(), each(ColorSupport.no_color, :ansi16))
-  (fresh, brackish) = (seen[18][map.gutter], seen[20][map.gutter])
-  expect fresh != brackish and seen[21][map.gutter] == brackish
+
+  // At the cutaway's west edge, the two lowest rows are brackish, and the fourth is fresh.
+  (fresh, brackish) = (seen[cutaway_bottom - 3][map.gutter], seen[cutaway_bottom - 1][map.gutter])
+  expect fresh != brackish and seen[cutaway_bottom][map.gutter] == brackish
 
   for (name, water) in [(" fresh", fresh), (" brackish", brackish)] {
-    expect seen[12][legend.cut_text(name).0.char_count() - 1] == water
+    expect seen[cutaway_legend_row][legend.cut_text(name).0.char_count() - 1] == water
   }
 }
