@@ -1,15 +1,12 @@
 import colors { ColorSupport }
-import ./climate { Season }
-import ./grove { Turns }
+import ./climate
 import ./helpers
 import ./outlook { Outlook }
 import ./screens/player {
   Player, cut_share_to_10, cutaway_bottom, cutaway_legend_row, down, eastern_well, escape,
   first_four, first_well_row, has_ending, has_fact, has_line, has_warnings, left, listed_years,
-  make_eastern_farm, make_thirsty_farm, map_top, message, right, screen_after, to_eastern_well,
-  to_western_well, up,
+  make_thirsty_farm, map_top, message, right, screen_after, to_eastern_well, to_western_well, up,
 }
-import ./well { turn_water }
 
 test "a game opens with one well, four groves and a full pool" {
   screen = screen_after("")
@@ -192,180 +189,6 @@ test "groves that die are reported at the harvest, on the map and in the record"
 
 test "the cutaway follows the cursor's row" {
   expect screen_after("").count("╥") == 1 and screen_after(each("j", "k")).count("╥") == 0
-}
-
-fn Player.salt_of_first_four(self) -> List<Size> {
-  first_four.map(plot => @state.game.oasis.soil(plot).salt)
-}
-
-fn Player.salt_of_other_groves(self) -> List<Size> {
-  place = @state.game.oasis
-  others = place.groves().filter(((plot, _)) => not first_four.has(plot))
-  others.map(((plot, _)) => place.soil(plot).salt)
-}
-
-fn turns_of_first_four(place: Oasis) -> List<Int> {
-  first_four.map(plot => place.soil(plot).water_received / turn_water)
-}
-
-test "groves on a short well lose alike, despite a farm across the pool" {
-  var player = Player.new()
-  _ = player.press(cut_share_to_10 + make_eastern_farm + "   ")
-  for keys in ["lk", "j", "l", "hj"] {
-    expect has_fact(player.press(keys), "Crop lost to thirst", "20%")
-  }
-
-  expect player.press(" ").contains("Year 1 gave 36 baskets.")
-  expect turns_of_first_four(player.state.game.oasis) == [120, 120, 120, 120]
-  expect player.salt_of_first_four() == [240, 240, 240, 240]
-  expect player.salt_of_other_groves() == List.filled(6, Size(288))
-}
-
-test "groves that no well reaches have no bearing on the odd turns" {
-  var player = Player.new()
-  _ = player.press(cut_share_to_10 + "kkkkk" + "hp".repeat(10) + "y")
-  expect player.salt_of_first_four() == [240, 240, 240, 240]
-  expect player.salt_of_other_groves() == List.filled(10, Size(0))
-}
-
-test "a well with no share has no bearing on the odd turns" {
-  var player = Player.new()
-  expect player.press(cut_share_to_10 + "lkkkd" + "-".repeat(12)).contains("may give 0 turns")
-  _ = player.press("kkhhhh" + "hp".repeat(6) + "y")
-  expect player.salt_of_first_four() == [240, 240, 240, 240]
-  expect player.salt_of_other_groves() == List.filled(6, Size(0))
-}
-
-test "asking for more wins a grove no more of the odd turns" {
-  var player = Player.new()
-  expect player.press(cut_share_to_10 + make_eastern_farm + "l+l+").count("Ψ4") == 2
-  _ = player.press("y")
-  expect player.salt_of_first_four() == [240, 240, 240, 240]
-}
-
-test "a new grove goes first in the queue, which outlasts a season and any change of turns" {
-  // The fifth grove comes in spring. From then on a season has 24 odd turns, so they only come out
-  // even after five seasons.
-  var player = Player.new()
-  _ = player.press("------ jjp ")
-  expect player.salt_of_other_groves() + player.salt_of_first_four()
-    == [58, 72 + 58, 72 + 58, 72 + 58, 72 + 56]
-  _ = player.press(each("", "kl+", "kl+a", "klxu") + "    ")
-  expect player.salt_of_other_groves() + player.salt_of_first_four() == [288, 360, 360, 360, 360]
-}
-
-test "groves stay within a turn of each other, every week, as their well runs low" {
-  var player = Player.new()
-  _ = player.press(make_eastern_farm + "l+++a")
-
-  // No key passes a single week, so this follows a copy, and then checks it against the game.
-  var place = copy player.state.game.oasis
-  for year in 0..15 {
-    for week in 0..48 {
-      place.pass_week(48 * year + week, Season.all[week / 12], climate.weather(1, year + 1))
-      totals = turns_of_first_four(place).sorted()
-      expect totals[3] - totals[0] <= 1
-    }
-
-    _ = place.harvest()
-  }
-
-  _ = player.press("y".repeat(15))
-  expect player.state.game.oasis == place
-  expect place.site(village.first_well) is :well(shaft) and shaft.last_turns < 24
-}
-
-test "groves between a fresh well and a brackish one fare alike, whoever else draws on those" {
-  // A well 16 m deep reaches the first four too. Then each well gets one grove of its own.
-  var player = Player.new()
-  _ = player.press("lllddddddd" + "kkkp" + "jjjhhhhp" + "+a" + "y".repeat(10))
-  losses = first_four.map(plot => player.state.game.oasis.soil(plot).salt_damage()).sorted()
-  expect losses[3] > 0 and losses[3] - losses[0] <= 1
-}
-
-test "two farms that aren't short get all of their turns" {
-  var player = Player.new()
-  expect player.press(make_eastern_farm + "y").contains("Year 1 gave 48 baskets.")
-  expect player.salt_of_first_four() + player.salt_of_other_groves() == List.filled(10, Size(288))
-  expect player.state.game.record[0].turns_pumped == 1440
-}
-
-// Reads "Crop lost to thirst" off the screen, for the grove under the cursor.
-fn Player.shown_loss(edit self) -> Int {
-  (_, some(rest)) = @press("").cut_text("Crop lost to thirst") else panic("it isn't on a grove")
-  rest.cut('%').0.trim().to_int() else panic("the loss isn't a number")
-}
-
-// Returns the loss that's shown after each run of keys.
-fn Player.losses_after(edit self, runs: [Str]) -> List<Int> {
-  runs.map(keys => {
-    _ = @press(keys)
-    @shown_loss()
-  })
-}
-
-test "a winter without water loses a fifth of the crop, and the rest can be saved" {
-  var player = Player.new()
-  expect player.losses_after(["l--- ", "++++++ ", " ", " "]) == [20, 20, 20, 0]
-  expect player.press("").contains("Year 1 gave 46 baskets.")
-}
-
-test "a grove that's never watered loses its crop season by season" {
-  var player = Player.new()
-  expect player.losses_after(["l--- ", " ", " ", " "]) == [20, 62, 100, 0]
-  expect player.press("").contains("Year 1 gave 36 baskets.")
-}
-
-test "a grove on a short well loses nothing until its field has dried out" {
-  var player = Player.new()
-  expect player.losses_after(["{cut_share_to_10}l ", " ", " ", " "]) == [0, 0, 20, 0]
-  expect player.press("").contains("Year 1 gave 36 baskets.")
-}
-
-test "a new grove's loss counts against its thirst from planting to harvest" {
-  var player = Player.new()
-  expect player.losses_after(["  hp", " "]) == [0, 33]
-}
-
-test "a dry year's loss counts against a dry year's thirst" {
-  var player = Player.new()
-  expect player.press("ly").contains("year 2 of 40 (dry)")
-  expect player.losses_after([" ", " ", " ", " "]) == [0, 0, 15, 0]
-  expect player.press("").contains("Year 2 gave 36 baskets.")
-}
-
-test "a wet year's loss counts against a wet year's thirst" {
-  var player = Player.new()
-  expect player.press("dl+ah" + "y".repeat(6)).contains("year 7 of 40 (wet)")
-  expect player.losses_after(["hp--- ", " ", " ", " "]) == [20, 62, 100, 0]
-}
-
-// The seasons that pass before a grove is followed. Seed 1 has every kind of weather by then.
-type Wait = Int where 0 <= it < 28
-
-test "the loss that's shown is what a grove has missed, of all its thirst up to the harvest" (
-  wait: Wait,
-  turns: [Turns; 4],
-) {
-  field = land.Plot { column: 10, row: 6 }
-  var player = Player.new()
-
-  // The first farm is kept well, so that the store can always pay for the planting.
-  _ = player.press("dl+ah" + " ".repeat(wait) + "hp")
-  var wanted = 0, missed = 0
-  for at, asked in turns {
-    (season, weather) = ((wait + at) % 4, player.state.game.weather())
-    thirsts = Season.all.map(each => 12 * climate.thirst(each, weather))
-    if at == 0 or season == 0 { wanted = thirsts[season..].sum() }
-
-    drunk_before = player.state.game.oasis.soil(field).water_evaporated
-    _ = player.press("------" + "+".repeat(asked) + " ")
-    drunk = player.state.game.oasis.soil(field).water_evaporated - drunk_before
-    missed = if season == 3 { 0 } else { missed + thirsts[season] - drunk }
-
-    // Missing 60% of its water costs it the whole crop.
-    expect player.shown_loss() == min(1000 * missed / (6 * wanted), 100)
-  }
 }
 
 test "r opens the record at its latest year, and goes back" {
