@@ -1,7 +1,7 @@
 // Types into the built program, PROGRAM, on a terminal of its own, and checks what it draws.
 //
 // It holds keys down, plays one whole game, and then times the outlook of a large village, before
-// and after its wells are kept deep. Screens are tested in src/view.tests.
+// and after its wells are kept deep. Screens are tested in src/screens/.
 import exec
 import net
 import settings
