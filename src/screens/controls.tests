@@ -1,7 +1,7 @@
 // The cursor, the help, quitting, and the size of the window.
 import ../land { Plot }
 import ../village { Village }
-import ./player { Player, down, left, right, screen_after, up }
+import ./player { Player, down, escape, left, right, screen_after, up }
 
 type Columns = Int where 0 <= it <= 200
 type Rows = Int where 0 <= it <= 60
@@ -35,6 +35,14 @@ test "the help fits the smallest window, and takes no orders while it's open" {
 test "the help says how old palms are when they bear" {
   prose = screen_after("?").replace("│", " ").words().list().join(" ")
   expect prose.contains("palms v bear once they're three years old, and Ψ! is short of water.")
+}
+
+test "closing the help or the record brings back the same screen, and passes no season" {
+  var player = Player.new()
+  before = player.press("l")
+  (open, close) = each(("?", " "), ("?", "?"), ("r", escape))
+  expect player.press(open) != before and player.press(close) == before
+  expect player.state.game.seasons_passed == 0
 }
 
 test "q asks first only if there's a game to lose" {

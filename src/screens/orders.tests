@@ -1,6 +1,6 @@
 // Digging, planting, setting turns and clearing, and taking those back.
 import ../village { Village }
-import ./player { Player, left, message, screen_after, up }
+import ./player { Player, has_fact, left, message, screen_after, up }
 
 test "digging and planting show on the map, and are paid for" {
   screen = screen_after("{left}{left}d{up}p")
@@ -18,6 +18,38 @@ test "turns are set for one grove, or for all" {
   expect screen_after("l++-").count("Ψ4") == 1
   expect screen_after("l+a").count("Ψ4") == 4
   expect screen_after("l==_").count("Ψ4") == 1
+}
+
+test "each order says what came of it" {
+  var player = Player.new()
+  expect message(player.press("-")) == "This well may give 22 turns a week."
+  expect message(player.press("l+")) == "This grove is to have 4 turns a week."
+  expect message(player.press("a")) == "Every grove is to have 4 turns a week."
+  expect message(player.press("x")) == "Cleared the plot. Press u if that was a slip."
+  expect message(player.press("u")) == "Took that order back."
+}
+
+test "an order that has nothing to change says so, and costs nothing" {
+  (keys, why) = each(
+    ("+", "That's as many turns as it can take."),
+    ("l----", "It has no turns left to take away."),
+    ("hx", "There's nothing here to clear."),
+    ("h+", "Move to a grove or a well to change its turns."),
+  )
+  screen = screen_after(keys)
+  expect message(screen) == why and screen.contains(" 80 baskets   pool")
+}
+
+test "digging stops at the bedrock, and when the store can't pay" {
+  var player = Player.new()
+  deepest = player.press("d".repeat(9))
+  expect message(deepest) == "Dug down to 22.0 m, for 8 baskets."
+  expect has_fact(deepest, "Salt in a turn", "7") and not deepest.contains("Deepen (d)")
+
+  (deeper, another) = (player.press("d"), player.press("hd"))
+  expect message(deeper) == "That well is down to the bedrock."
+  expect message(another) == "There aren't enough dates in the store to pay for that."
+  expect [deepest, deeper, another].all(screen => screen.contains(" 8 baskets   pool"))
 }
 
 test "planting names the year of the first crop, which is a year later after winter" {

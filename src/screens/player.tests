@@ -74,15 +74,15 @@ pub const make_eastern_farm = dig_and_plant_farm + back_from_last_grove
 // This also gives every grove six turns.
 pub const make_thirsty_farm = dig_and_plant_farm + "+++a" + back_from_last_grove
 
-// The rows of a screen of 80 by 24, counted from 0. The header and the map's legend come first.
+// The rows of a screen of 80 by 24, counted from 0. The header and the map's legend come first, and
+// the message and the keys come last.
 pub const map_top = 2
 pub const first_well_row = map_top + village.first_well.row
 pub const cutaway_legend_row = map_top + land.rows
-pub const cutaway_bottom = message_row - 1
-const message_row = 22
+pub const cutaway_bottom = 21
 
-// The line above the keys.
-pub fn message(screen: Str) -> Text { screen.lines()[message_row].trim() }
+// The line above the keys, in a window of any size.
+pub fn message(screen: Str) -> Text { screen.lines().last_items(2)[0].trim() }
 
 // Whether some line has this name and then this value.
 pub fn has_fact(screen: Str, name: Str, value: Str) -> Bool {

@@ -1,5 +1,6 @@
 // The passing of time, the harvests, the village record and the end of the game.
-import ./player { Player, screen_after }
+import ../village
+import ./player { Player, message, screen_after }
 
 test "Space passes a season, and y goes on to the harvest" {
   expect screen_after("  ").contains("Summer, year 1 ")
@@ -48,4 +49,12 @@ test "the game ends with a verdict, takes no more orders, and can be played agai
   expect player.press("rx+jjp y").contains("Your time as keeper is over.")
   expect player.state.game == finished
   expect player.press("n").contains("Winter, year 1 ") and player.state.game.seed != finished.seed
+}
+
+test "a new village starts afresh, with the next seed" {
+  var player = Player.new()
+  screen = player.press("lv" + "y".repeat(40) + "n")
+  expect screen == screen_after("") and screen.contains(" 80 baskets   pool")
+  expect message(screen) == "" and player.state.cursor == village.first_well
+  expect player.press("r").contains("Seed 2")
 }

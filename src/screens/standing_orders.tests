@@ -124,6 +124,26 @@ test "the message ends with how many wells were passed over" {
     == "Year 17 gave 54 baskets. 1 well deepened. 1 well passed over."
 }
 
+test "Space tells of a well that's passed over, just as y does" {
+  screen = screen_after("{make_thirsty_farm}ylxh{keep_eastern_well}" + each("    ", "y"))
+  expect message(screen) == "Year 2 gave 36 baskets. 1 well passed over."
+}
+
+test "a message that's too long for 80 columns is shortened, in a window of any size" {
+  (years, news) = each(
+    (14, "Year 18: 58 baskets. 2 families left. 2 wells deepened. 2 wells passed over."),
+    (19, "Year 23: 48 baskets, -2 families, -2 groves, 2 deepened, 2 passed over."),
+  )
+  var player = Player.new(each((80, 24), (120, 30)))
+
+  // This digs a well beside the first, and one in the east with five groves. The fourth comes
+  // later.
+  _ = player.press("hd" + "l".repeat(10) + "dkplpjpjphp+++a" + "h".repeat(9) + "kyyykdj")
+  _ = player.press("y".repeat(years))
+  expect player.state.game.oasis.wells().size == 4
+  expect message(player.press("sksjhs" + "l".repeat(10) + "sy")) == news
+}
+
 test "standing orders save the thirsty farm, with one deepening each" {
   var player = Player.new(), deepenings = List<(Int, Plot)>()
   _ = player.press(make_thirsty_farm + keep_both_wells)
@@ -165,6 +185,14 @@ test "the outlook warns only of a well that standing orders leave low" {
     "Well low or dry",
     year,
   )
+}
+
+test "a drought's outlook has standing orders too, with deepening off or on" {
+  (switch, families, pool) = each(("", 20, 58), ("d", 21, 51))
+  screen = screen_after("{make_thirsty_farm}{keep_eastern_well}ow{switch}")
+  expect has_ending(screen, families, pool)
+  expect has_warnings(screen, "year 4", "never", "never", "never")
+  expect screen.contains(" 3 families, pool 99%")
 }
 
 test "a well that's kept deep is warned of if the last harvest leaves it low, as nothing is dug" {
