@@ -7,7 +7,7 @@ fn ruined(years: Int = 22) -> Village {
   silt = land.plots.filter(plot => plot.terrain() == :silt)
   for _ in 0..years {
     for plot in silt.sorted_by(plot => plot.squared_distance(village.first_well)) {
-      is_for_well = plot == village.first_well or (plot.column + 2 * plot.row) % 5 == 0
+      is_for_well = plot == village.first_well or helpers.is_well_plot(plot)
       is_deep_enough = game.oasis.site(plot) is :well(shaft)
         and shaft.bottom + 2000 < game.oasis.aquifer.level(plot)
       if is_deep_enough { continue }

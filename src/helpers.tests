@@ -1,24 +1,32 @@
 // What the tests of several modules share.
 import colors { ColorSupport }
 import extra/tui { Frame, Run, Style }
+import ./climate { Weather }
 import ./grove { Grove }
-import ./land { Plot, plots }
+import ./land { Plot, Terrain, plots }
 import ./oasis { Oasis }
-import ./village { Village, first_well }
+import ./village { Entry, Village, first_well }
 import ./well { Well }
 
-// Returns an oasis that was pumped until its pool dried up, and then cleared.
-pub fn drained_oasis() -> Oasis {
+// Spreads wells as evenly as can be. They take one plot in five, a knight's move apart, so each
+// gets the four plots beside it. At six turns each, those ask for just the 24 that it can lift.
+pub fn is_well_plot(plot: Plot) -> Bool { (plot.column + 2 * plot.row) % 5 == 0 }
+
+// Covers these terrains with wells that reach the bedrock, and with palms that ask for six turns.
+pub fn packed_oasis(terrains: [Terrain], years_old: Size = 0) -> Oasis {
   var place = Oasis.new()
-  for plot in plots.filter(plot => plot.terrain() == :silt) {
-    is_well = (plot.column + 2 * plot.row) % 5 == 0
-    place.set_site(
-      plot,
-      if is_well { :well(Well { bottom: 0 }) } else { :grove(Grove.new().with_turns(6)) },
-    )
+  palms = Grove.new(years_old).with_turns(6)
+  for plot in plots.filter(plot => terrains.has(plot.terrain())) {
+    place.set_site(plot, if is_well_plot(plot) { :well(Well { bottom: 0 }) } else { :grove(palms) })
   }
 
-  for week in 0..5 * 48 { place.pass_week(week, :summer, :usual) }
+  place
+}
+
+// Returns an oasis that was pumped until its pool dried up, and then cleared.
+pub fn drained_oasis(terrains: [Terrain] = [:silt], weather: Weather = :usual) -> Oasis {
+  var place = packed_oasis(terrains)
+  for week in 0..5 * 48 { place.pass_week(week, :summer, weather) }
   for plot in plots { place.set_site(plot, :bare) }
   place
 }
@@ -68,6 +76,19 @@ pub fn deepen_by_hand(edit game: Village, is_chosen: fn(Plot, Well) -> Bool) {
       }
     }
   }
+}
+
+// A hard year in the record. A test changes the fields that it's about.
+pub const hard_year = Entry {
+  year: 7,
+  weather: :dry,
+  harvest: 96,
+  pool_percent: 81,
+  families: 12,
+  arrivals: -2,
+  groves_lost: 1,
+  turns_pumped: 1500,
+  salt_in_fields: 20_000,
 }
 
 // Returns the rows of a frame, with a run for each cell. Blanks at the end of a row are left out.

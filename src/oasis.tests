@@ -1,4 +1,5 @@
 import ./grove { Turns }
+import ./helpers
 import ./land { meter }
 import ./well { Share }
 
@@ -139,15 +140,7 @@ test "a deep well can dry up a shallow neighbor" {
 }
 
 test "a map that's full of wells and groves is pumped to the bedrock, and no further" {
-  var oasis = Oasis.new()
-  for plot in plots.filter(plot => plot.terrain() is :gravel | :silt) {
-    if (plot.column + 2 * plot.row) % 5 == 0 {
-      oasis.set_site(plot, :well(Well { bottom: 0 }))
-    } else {
-      oasis.add_grove(plot, 6)
-    }
-  }
-
+  var oasis = helpers.packed_oasis([:gravel, :silt], years_old: 10)
   _ = oasis.pass_years(8)
   expect oasis.aquifer.pool_percent() == 0 and oasis.aquifer.level(land.spring) < meter
   expect oasis.wells().any(((plot, shaft)) => shaft.standing_turns(oasis.aquifer.level(plot)) == 0)

@@ -1,15 +1,7 @@
+import ./helpers { hard_year }
+
 fn entry(year: Size, harvest: Size, pool_percent: Size) -> Entry {
-  Entry {
-    year,
-    weather: :dry,
-    harvest,
-    pool_percent,
-    families: 12,
-    arrivals: -2,
-    groves_lost: 1,
-    turns_pumped: 1500,
-    salt_in_fields: 20_000,
-  }
+  Entry { ..hard_year, year, harvest, pool_percent }
 }
 
 fn chart(entries: [Entry], years: Int, coming: Size = 0) -> List<Text> {

@@ -173,21 +173,9 @@ test "whatever is ordered, fields get whole turns, and only from wells in reach"
 
 fn kept_well(bottom: Int) -> Site { :well(Well { bottom, is_kept_deep: true }) }
 
-// Returns an oasis that was pumped down to the bedrock, and then cleared.
-fn emptied_oasis() -> Oasis {
-  var place = Oasis.new()
-  for plot in plots.filter(plot => plot.terrain().full_crop > 0) {
-    is_well = (plot.column + 2 * plot.row) % 5 == 0
-    place.set_site(plot, if is_well { kept_well(0) } else { :grove(Grove.new().with_turns(6)) })
-  }
-
-  for week in 0..5 * 48 { place.pass_week(week, :summer, :dry) }
-  for plot in plots { place.set_site(plot, :bare) }
-  place
-}
-
 test "a standing order at the bedrock, or too dear, is passed over for a later one" {
-  var place = emptied_oasis()
+  // With the gravel farmed too, some of the water is pumped right down to the bedrock.
+  var place = helpers.drained_oasis([:gravel, :silt], :dry)
   low = plots.filter(plot => plot.terrain().full_crop > 0 and place.aquifer.level(plot) < 1000)
   (spent, dear, cheap) = (low[0], low[1], low[2])
   place.set_site(spent, kept_well(0))

@@ -1,3 +1,4 @@
+import ./helpers { hard_year }
 import ./land { plot_count }
 
 fn news(
@@ -7,18 +8,7 @@ fn news(
   deepened: Size,
   passed_over: Size,
 ) -> Text {
-  entry = Entry {
-    year: 39,
-    weather: :usual,
-    harvest,
-    pool_percent: 0,
-    families: 45,
-    arrivals,
-    groves_lost,
-    turns_pumped: 0,
-    salt_in_fields: 0,
-  }
-
+  entry = Entry { ..hard_year, year: 39, harvest, arrivals, groves_lost }
   harvest_news(entry, Tally { deepened, passed_over })
 }
 
