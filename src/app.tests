@@ -1,4 +1,4 @@
-import ./helpers { neighbors }
+import ./helpers { neighbors, pass_years }
 
 // Spends every basket on wells and groves around the spring until the pool has long been dry, and
 // then clears the groves, so that the village has neither dates nor tolls.
@@ -15,7 +15,7 @@ fn ruined(years: Int = 22) -> Village {
     }
 
     game.set_all_turns(6)
-    for _ in 0..4 { game.pass_season() }
+    pass_years(edit game, 1)
   }
 
   for (plot, _) in game.oasis.groves() { _ = game.order(plot, :clear) }

@@ -1,5 +1,5 @@
 import colors { ColorSupport }
-import ./helpers
+import ./helpers { pass_years }
 import ./village { Village }
 import ./well { Well }
 
@@ -33,9 +33,9 @@ test "the hollow is drawn deepest at the well, and spreads as the years pass" {
   var game = Village.new(1)
   _ = game.order(village.first_well, :dig)
   game.set_all_turns(6)
-  for _ in 0..4 { game.pass_season() }
+  pass_years(edit game, 1)
   early = hollow_cells(game.oasis, [11, 9, 22])
-  for _ in 0..4 * 9 { game.pass_season() }
+  pass_years(edit game, 9)
   late = hollow_cells(game.oasis, [11, 9, 22])
   expect early[0] > early[1] and late[0] > late[1] > early[1] and early[2] == 0
 }
@@ -68,7 +68,7 @@ test "a well's shaft ends at the row of its bottom" {
 
 test "the pool's depth follows its size" {
   var game = Village.new(1)
-  for _ in 0..4 * 5 { game.pass_season() }
+  pass_years(edit game, 5)
   slice = land.plots.filter(plot => plot.row == land.spring.row)
   core = core_at(game.oasis, slice, window_for(game.oasis, slice, 9), 2 * land.spring.column, 2)
   percent = game.oasis.aquifer.pool_percent()
@@ -84,7 +84,7 @@ test "the pool is drawn until it dries up" {
 
 test "salt piles up beside palms that are watered sparingly" {
   var game = Village.new(1)
-  for _ in 0..4 * 12 { game.pass_season() }
+  pass_years(edit game, 12)
   expect game.oasis.soil(Plot { column: 12, row: 6 }).salt_damage() == 44
   expect picture(game.oasis).count("Ψ▄") == 2
   expect picture(Village.new(1).oasis).count("Ψ▁") == 0

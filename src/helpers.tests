@@ -1,12 +1,40 @@
 // What the tests of several modules share.
 import colors { ColorSupport }
 import extra/tui { Frame, Run, Style }
-import ./climate { Weather }
-import ./grove { Grove }
+import ./climate { Season, Weather }
+import ./grove { Grove, Turns }
 import ./land { Plot, Terrain, plots }
 import ./oasis { Oasis }
+import ./orders { Order }
 import ./village { Entry, Village, first_well }
 import ./well { Well }
+
+pub fn pass_seasons(edit game: Village, seasons: Int) {
+  for _ in 0..seasons { game.pass_season() }
+}
+
+pub fn pass_years(edit game: Village, years: Int) { pass_seasons(edit game, 4 * years) }
+
+// Passes years that are all one season, and have no harvest, so that no palms die.
+pub fn pass_years_of(edit place: Oasis, season: Season, years: Int, weather: Weather = :usual) {
+  for week in 0..48 * years { place.pass_week(week, season, weather) }
+}
+
+type Near = Int where 0 <= it < 5
+
+// One step of a generated game. Orders go to the plots round the first well, so that they often
+// meet.
+pub type Step = give(Order, Near, Near) | all_turns(Turns) | wait
+
+pub fn follow(edit game: Village, step: Step) {
+  match step {
+    :give(order, east, south) => {
+      _ = game.order(Plot { column: 10 + east, row: 4 + south }, order) catch _ { return }
+    }
+    :all_turns(turns) => game.set_all_turns(turns)
+    :wait => game.pass_season()
+  }
+}
 
 // Spreads wells as evenly as can be. They take one plot in five, a knight's move apart, so each
 // gets the four plots beside it. At six turns each, those ask for just the 24 that it can lift.
@@ -26,7 +54,7 @@ pub fn packed_oasis(terrains: [Terrain], years_old: Size = 0) -> Oasis {
 // Returns an oasis that was pumped until its pool dried up, and then cleared.
 pub fn drained_oasis(terrains: [Terrain] = [:silt], weather: Weather = :usual) -> Oasis {
   var place = packed_oasis(terrains)
-  for week in 0..5 * 48 { place.pass_week(week, :summer, weather) }
+  pass_years_of(edit place, :summer, 5, weather)
   for plot in plots { place.set_site(plot, :bare) }
   place
 }
@@ -52,7 +80,7 @@ pub fn crowded_village() -> Village {
   for _ in 0..3 {
     plant_round_first_well(edit game)
     game.set_all_turns(4)
-    for _ in 0..4 { game.pass_season() }
+    pass_years(edit game, 1)
   }
 
   game

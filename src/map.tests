@@ -1,5 +1,5 @@
 import ./grove { Turns }
-import ./helpers
+import ./helpers { pass_years_of }
 import ./oasis { Site }
 import ./well { Well, turn_water }
 
@@ -39,7 +39,7 @@ fn farmed(years: Int) -> Oasis {
     place.set_site(Plot { column: 5, row }, :grove(Grove.new(10)))
   }
 
-  for week in 0..48 * years { place.pass_week(week, :spring, :usual) }
+  pass_years_of(edit place, :spring, years)
   place
 }
 
@@ -163,7 +163,7 @@ test "no number runs into its neighbor, whatever was farmed and whatever stands 
     place.set_site(row[at], :grove(Grove.new().with_turns(turns)))
   }
 
-  for week in 0..48 * years { place.pass_week(week, :spring, :usual) }
+  pass_years_of(edit place, :spring, years)
   for at, (_, site) in fields { place.set_site(row[at], site) }
   for lens in [Lens.fall, Lens.salt] { check_numbers_stand_apart(place, lens, cursor) }
 }

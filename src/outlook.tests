@@ -1,16 +1,11 @@
 import ./climate
-import ./grove { Turns }
-import ./helpers
+import ./helpers { Step, follow, neighbors, pass_seasons, pass_years }
 import ./land { Plot }
 import ./orders { Order }
 import ./village { first_well }
 
 const plain = Assumptions {}
 const deepening = Assumptions { deepens: true }
-
-fn Village.wait(edit self, years: Int) {
-  for _ in 0..4 * years { @pass_season() }
-}
 
 fn Village.give(edit self, plot: Plot, order: Order, times: Int = 1) {
   for _ in 0..times { _ = @order(plot, order) }
@@ -25,7 +20,7 @@ fn thirsty_village() -> Village {
 
 test "it has each coming harvest, from any season" {
   var game = Village.new(1)
-  for _ in 0..each(0, 3, 4, 6, 159) { game.pass_season() }
+  pass_seasons(edit game, each(0, 3, 4, 6, 159))
   expect Outlook(game, plain).harvests.map(future => future.seasons_passed)
     == List.filled_by(41 - game.year(), at => Size(4 * (game.year() + at)))
 }
@@ -38,15 +33,15 @@ test "a village that's left alone is warned of salt, and then of dying palms" {
 test "warnings are about coming harvests, so palms that are dead already don't count" {
   var game = Village.new(1)
   game.give(first_well, :clear)
-  game.wait(1)
+  pass_years(edit game, 1)
   expect Outlook(game, plain).first_year(:palms_die) == 2
-  game.wait(1)
+  pass_years(edit game, 1)
   expect Outlook(game, plain).first_year(:palms_die) is none
 }
 
 test "a well that's low now is deepened only after the next harvest, and then just once" {
   var game = thirsty_village()
-  game.wait(6)
+  pass_years(edit game, 6)
   expect game.oasis.low_or_dry_wells().size == 1
 
   outlook = Outlook(game, deepening)
@@ -61,7 +56,7 @@ test "a well that's kept deep is warned of if one deepening isn't enough, or it 
   helpers.plant_round_first_well(edit game)
   game.set_all_turns(6)
   for _ in 0..10 {
-    game.wait(1)
+    pass_years(edit game, 1)
     helpers.deepen_by_hand(edit game, (plot, _) => plot != first_well)
   }
 
@@ -81,19 +76,6 @@ test "the pool is warned of at 39%, and not at 40%" {
   outlook = Outlook(game, deepening)
   expect outlook.ending().record[22..24].map(entry => entry.pool_percent) == [40, 39]
   expect outlook.first_year(:small_pool) == 24
-}
-
-type Near = Int where 0 <= it < 4
-type Step = give(Order, Near, Near) | all_turns(Turns) | wait
-
-fn Village.follow(edit self, step: Step) {
-  match step {
-    :give(order, east, south) => {
-      @give(Plot { column: 10 + east, row: 4 + south }, order) catch _ {}
-    }
-    :all_turns(turns) => @set_all_turns(turns)
-    :wait => @pass_season()
-  }
 }
 
 fn stand_alike(one: Village, other: Village) -> Bool {
@@ -128,14 +110,14 @@ test "the outlook comes true in a real game, for as long as the weather is as it
   var game = Village.new(seed_with(weather))
   game.set_all_turns(6)
   if is_kept_deep { game.give(first_well, :keep_deep) }
-  game.wait(1)
+  pass_years(edit game, 1)
   for step in steps {
-    if step != :wait or game.season() != :autumn { game.follow(step) }
+    if step != :wait or game.season() != :autumn { follow(edit game, step) }
   }
 
   outlook = Outlook(game, assumed)
   for foreseen in outlook.harvests[..9] {
-    for _ in Int(game.season())..4 { game.pass_season() }
+    pass_seasons(edit game, 4 - Int(game.season()))
     expect stand_alike(game, foreseen)
     helpers.deepen_by_hand(edit game, (_, shaft) => shaft.is_kept_deep)
     if assumed.deepens {
@@ -152,8 +134,8 @@ test "seeds that have had the same weather so far have the same outlook" (
   var other = Village.new(seed_with([:usual, :dry, :wet, :dry]))
   for step in steps {
     if step == :wait and one.seasons_passed == 7 { continue }
-    one.follow(step)
-    other.follow(step)
+    follow(edit one, step)
+    follow(edit other, step)
   }
 
   expect Outlook(one, assumed) == Outlook(other, assumed)
@@ -169,7 +151,7 @@ test "the well warning names the first harvest that leaves one low after I've du
     if is_kept_deep[at] { game.give(plot, :keep_deep) }
   }
 
-  for step in steps.first_items(40) { game.follow(step) }
+  for step in steps.first_items(40) { follow(edit game, step) }
   outlook = Outlook(game, assumed)
   years = outlook.harvests.filter_map(future => {
     var dug = future

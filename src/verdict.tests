@@ -1,5 +1,6 @@
 // Whole games, played by simple keepers. These hold the game's balance in place.
 import ./grove { Turns }
+import ./helpers { pass_years }
 import ./land { Plot }
 import ./well
 
@@ -48,7 +49,7 @@ fn Keeper.play(self, seed: Int) -> Village {
   while not game.is_over() {
     @spend(edit game) catch _ {}  // What can't be paid for waits for another harvest.
     game.set_all_turns(@turns)
-    for _ in 0..4 { game.pass_season() }
+    pass_years(edit game, 1)
   }
 
   game

@@ -1,14 +1,10 @@
-import ./helpers
+import ./helpers { Step, follow, pass_seasons, pass_years }
 import ./outlook { Assumptions, Outlook }
 import ./upkeep
 
-fn Village.pass_years(edit self, years: Int) {
-  for _ in 0..4 * years { @pass_season() }
-}
-
 test "the first harvest comes after autumn, and goes into the record" {
   var village = Village.new(1)
-  for _ in 0..3 { village.pass_season() }
+  pass_seasons(edit village, 3)
   expect village.season() == :autumn and village.record.is_empty() and village.store == 80
 
   village.pass_season()
@@ -31,12 +27,12 @@ test "the first harvest comes after autumn, and goes into the record" {
 
 test "the record gives each year its own pumping, and the groves that died in it" {
   var village = Village.new(1)
-  village.pass_years(1)
+  pass_years(edit village, 1)
   for _ in 0..3 {
     for plot in first_groves[..3] { _ = village.order(plot, :less) }
   }
 
-  village.pass_years(4)
+  pass_years(edit village, 4)
   expect village.record.map(entry => entry.turns_pumped) == [576, 144, 144, 144, 144]
   expect village.record.map(entry => entry.groves_lost) == [0, 0, 3, 0, 0]
   expect village.record.map(entry => entry.year) == [1, 2, 3, 4, 5]
@@ -60,7 +56,7 @@ test "every grove can be given the same turns" {
 test "a change of turns doesn't make palms forget their thirst" {
   var village = Village.new(1)
   village.set_all_turns(0)
-  for _ in 0..6 { village.pass_season() }
+  pass_seasons(edit village, 6)
   before = village
 
   village.set_all_turns(2)
@@ -72,21 +68,21 @@ test "a change of turns doesn't make palms forget their thirst" {
 
 test "time stops at the end of the term" {
   var village = Village.new(1)
-  village.pass_years(39)
+  pass_years(edit village, 39)
   expect not village.is_over()
-  village.pass_years(5)
+  pass_years(edit village, 5)
   expect village.is_over() and village.record.size == 40
 }
 
 test "the game ends when the last family leaves, and not before" {
   var village = Village { seed: 1, oasis: helpers.drained_oasis(), store: 0, families: 2 }
-  village.pass_years(1)
+  pass_years(edit village, 1)
   expect village.families == 1 and not village.is_over()
-  village.pass_years(1)
+  pass_years(edit village, 1)
   expect village.families == 0 and village.is_over()
 
   ended = village
-  village.pass_years(1)
+  pass_years(edit village, 1)
   expect village == ended and village.record.map(entry => entry.arrivals) == [-1, -1]
 }
 
@@ -102,7 +98,7 @@ test "more linked groves than a season has weeks still take turns at the saltier
 
   // The wells give 20 and 19 turns a week, and in 13 seasons each grove is first 12 times.
   var village = Village { seed: 1, oasis: place }
-  for _ in 0..13 { village.pass_season() }
+  pass_seasons(edit village, 13)
   expect village.oasis.groves().map(((plot, _)) => village.oasis.soil(plot).salt_received)
     == List.filled(13, Size(12 * (20 * 2 + 19 * 7)))
 }
@@ -112,7 +108,7 @@ test "each year's weather reaches the hills and the fields" {
   village.set_all_turns(4)
   for _ in 0..7 {
     before = village.oasis
-    village.pass_years(1)
+    pass_years(edit village, 1)
     inflows.push(village.oasis.aquifer.received - before.aquifer.received)
     losses.push(
       village.oasis.soil(first_groves[0]).water_evaporated
@@ -129,17 +125,14 @@ test "each year's weather reaches the hills and the fields" {
 test "a forecast keeps this year's weather, and then has usual years or five dry ones" {
   (has_drought, next) = each((false, Weather.usual), (true, Weather.dry))
   var village = Village.new(1)
-  village.pass_years(6)
-  for _ in 0..each(0, 3) { village.pass_season() }
+  pass_years(edit village, 6)
+  pass_seasons(edit village, each(0, 3))
 
   var future = village.with_forecast(has_drought)
-  future.pass_years(8)
+  pass_years(edit future, 8)
   expect future.record[6..].map(entry => entry.weather)
     == [:wet, next, next, next, next, next, :usual, :usual]
 }
-
-type Near = Int where 0 <= it < 5
-type Step = give(Order, Near, Near) | all_turns(Turns) | wait
 
 test "whatever is ordered, fields get whole turns, and only from wells in reach" (
   seed: Int,
@@ -147,24 +140,14 @@ test "whatever is ordered, fields get whole turns, and only from wells in reach"
 ) {
   var village = Village.new(seed)
   for step in steps {
-    match step {
-      :give(order, east, south) => _ = village.order(
-        Plot { column: 10 + east, row: 4 + south },
-        order,
-      ) catch _ {
-        0
-      }
-      :all_turns(turns) => village.set_all_turns(turns)
-      :wait => {
-        before = village.oasis
-        village.pass_season()
-        for plot in land.plots {
-          water = village.oasis.soil(plot).water_received - before.soil(plot).water_received
-          allowed = if before.site(plot) is :grove(palms) { palms.turns } else { 0 }
-          expect water % well.turn_water == 0 and water <= allowed * 12 * well.turn_water
-          expect water == 0 or before.wells().any(((from, _)) => well.reaches(from, plot))
-        }
-      }
+    before = village.oasis
+    follow(edit village, step)
+    if step != :wait { continue }
+    for plot in land.plots {
+      water = village.oasis.soil(plot).water_received - before.soil(plot).water_received
+      allowed = if before.site(plot) is :grove(palms) { palms.turns } else { 0 }
+      expect water % well.turn_water == 0 and water <= allowed * 12 * well.turn_water
+      expect water == 0 or before.wells().any(((from, _)) => well.reaches(from, plot))
     }
   }
 }
