@@ -76,9 +76,9 @@ fn without_standing_orders(take game: Village) -> Village {
 }
 
 // A village that's never given a standing order. Its keeper remembers the wells, and digs by hand.
-type Keeper { game: Village, remembered: Set<Plot> = Set() }
+type HandDigger { game: Village, remembered: Set<Plot> = Set() }
 
-fn Keeper.order(edit self, plot: Plot, order: Order) {
+fn HandDigger.order(edit self, plot: Plot, order: Order) {
   if order != :keep_deep {
     _ = @game.order(plot, order) catch _ { return }
     if order == :clear { _ = @remembered.swap_remove(plot) }
@@ -90,7 +90,7 @@ fn Keeper.order(edit self, plot: Plot, order: Order) {
 }
 
 // Returns how many wells the keeper dug, and how many more were due.
-fn Keeper.pass_season(edit self) -> (Int, Int) {
+fn HandDigger.pass_season(edit self) -> (Int, Int) {
   @game.pass_season()
   if @game.season() != :winter { return (0, 0) }
 
@@ -110,30 +110,32 @@ fn App.told(self, fate: Str) -> Int {
 }
 
 type Neighbor = Int where 0 <= it < 4
-type Step = give(Order, Neighbor) | wait
+
+// Unlike a Step, a move goes through the App, and only to one of the crowded wells.
+type Move = give(Order, Neighbor) | wait
 
 test "standing orders do just what I'd do by hand, and without them nothing is dug" (
   kept: List<Neighbor>,
-  steps: List<Step>,
+  moves: List<Move>,
 ) {
   var state = App { game: helpers.crowded_village() }
-  var keeper = Keeper { game: state.game }
-  first_orders = kept.map(at => Step.give(:keep_deep, at))
-  for step in first_orders + steps.first_items(40) + List.filled(24, Step.wait) {
-    match step {
+  var by_hand = HandDigger { game: state.game }
+  first_orders = kept.map(at => Move.give(:keep_deep, at))
+  for move in first_orders + moves.first_items(40) + List.filled(24, Move.wait) {
+    match move {
       :give(order, at) => {
         state.cursor = neighbors[at]
         state.order(order)
-        keeper.order(neighbors[at], order)
+        by_hand.order(neighbors[at], order)
       }
       :wait => {
         state.pass_season()
-        counts = keeper.pass_season()
+        counts = by_hand.pass_season()
         expect (state.told("deepened"), state.told("passed over")) == counts
       }
     }
 
-    expect without_standing_orders(state.game) == keeper.game
+    expect without_standing_orders(state.game) == by_hand.game
   }
 }
 

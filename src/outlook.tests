@@ -78,7 +78,8 @@ test "the pool is warned of at 39%, and not at 40%" {
   expect outlook.first_year(:small_pool) == 24
 }
 
-fn stand_alike(one: Village, other: Village) -> Bool {
+// Compares all but where their weather comes from. This shares nothing with the claims' terms.
+fn have_fared_alike(one: Village, other: Village) -> Bool {
   one.oasis == other.oasis
     and (one.store, one.families, one.seasons_passed)
       == (other.store, other.families, other.seasons_passed)
@@ -118,7 +119,7 @@ test "the outlook comes true in a real game, for as long as the weather is as it
   outlook = Outlook(game, assumed)
   for foreseen in outlook.harvests[..9] {
     pass_seasons(edit game, 4 - Int(game.season()))
-    expect stand_alike(game, foreseen)
+    expect have_fared_alike(game, foreseen)
     helpers.deepen_by_hand(edit game, (_, shaft) => shaft.is_kept_deep)
     if assumed.deepens {
       helpers.deepen_by_hand(edit game, (_, shaft) => not shaft.is_kept_deep)

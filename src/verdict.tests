@@ -1,10 +1,11 @@
-// Whole games, played by simple keepers. These hold the game's balance in place.
+// Whole games, played by simple strategies. These hold the game's balance in place.
 import ./grove { Turns }
 import ./helpers { pass_years }
 import ./land { Plot }
 import ./well
 
-type Keeper { groves: Size, turns: Turns, well_plots: List<Plot> }
+// How large a village to grow, how to water it, and where its wells go.
+type Strategy { groves: Size, turns: Turns, well_plots: List<Plot> }
 
 const lowland: List<Plot> = [
   village.first_well,
@@ -25,7 +26,7 @@ const upland: List<Plot> = [
 ]
 
 // Deepens wells that are running low, and then digs and plants six groves to a well.
-fn Keeper.spend(self, edit game: Village) {
+fn Strategy.spend(self, edit game: Village) {
   for (plot, shaft) in game.oasis.wells() {
     if game.oasis.aquifer.level(plot) - shaft.bottom < 1500 { _ = game.order(plot, :dig) }
   }
@@ -44,7 +45,7 @@ fn Keeper.spend(self, edit game: Village) {
   }
 }
 
-fn Keeper.play(self, seed: Int) -> Village {
+fn Strategy.play(self, seed: Int) -> Village {
   var game = Village.new(seed)
   while not game.is_over() {
     @spend(edit game) catch _ {}  // What can't be paid for waits for another harvest.
@@ -56,24 +57,24 @@ fn Keeper.play(self, seed: Int) -> Village {
 }
 
 test "a modest village whose wells are far from the spring meets the goal" {
-  game = Keeper { groves: 17, turns: 4, well_plots: upland }.play(each(1, 2, 3))
+  game = Strategy { groves: 17, turns: 4, well_plots: upland }.play(each(1, 2, 3))
   expect of(game) == :living
 }
 
 test "the same village with its wells around the spring doesn't" {
-  game = Keeper { groves: 17, turns: 4, well_plots: lowland }.play(each(1, 2))
+  game = Strategy { groves: 17, turns: 4, well_plots: lowland }.play(each(1, 2))
   expect of(game) == :borrowed
 }
 
 test "a greedy village booms, dries the pool, and then declines" {
-  game = Keeper { groves: 48, turns: 4, well_plots: lowland }.play(1)
+  game = Strategy { groves: 48, turns: 4, well_plots: lowland }.play(1)
   best = game.record.max_by(entry => entry.harvest) else panic("it has years")
   expect of(game) == :borrowed and game.oasis.aquifer.pool == 0
   expect best.harvest > 400 and game.record[39].harvest < best.harvest * 2 / 3
 }
 
 test "a village that waters sparingly is ruined by salt" {
-  game = Keeper { groves: 18, turns: 3, well_plots: lowland }.play(1)
+  game = Strategy { groves: 18, turns: 3, well_plots: lowland }.play(1)
   expect game.record[9].families > 20 and game.record[39].families < 5
   expect of(game) == :abandoned
 }

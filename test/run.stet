@@ -34,9 +34,9 @@ fn hold(terminal: net.Conn, edit screen: tui.Pane, keys: Str, page: Str = "Cutaw
 }
 
 // Plays a game of its own, and keeps the keys that would do the same.
-type Keeper { game: Village, cursor: Plot = village.first_well, keys: Text = "" }
+type Typist { game: Village, cursor: Plot = village.first_well, keys: Text = "" }
 
-fn Keeper.try_order(edit self, plot: Plot, order: Order, key: Str) {
+fn Typist.try_order(edit self, plot: Plot, order: Order, key: Str) {
   _ = @game.order(plot, order) catch _ { return }
   (east, south) = (plot.column - @cursor.column, plot.row - @cursor.row)
   @keys.add(if east > 0 { "l".repeat(east) } else { "h".repeat(-east) })
@@ -46,7 +46,7 @@ fn Keeper.try_order(edit self, plot: Plot, order: Order, key: Str) {
 }
 
 // The wells are close together, since sharing them is what takes the time.
-fn Keeper.spend(edit self) {
+fn Typist.spend(edit self) {
   for (plot, _) in @game.oasis.low_or_dry_wells() { @try_order(plot, :dig, "d") }
   wells = List.filled_by(10, at => Plot { column: 11 - at / 2, row: 6 - at % 2 * 3 })
   fields = land.plots
@@ -63,18 +63,18 @@ fn Keeper.spend(edit self) {
   }
 }
 
-fn grow_large_village(terminal: net.Conn, edit screen: tui.Pane, seed: Int) -> Keeper {
-  var keeper = Keeper { game: Village.new(seed) }
-  while not keeper.game.is_over() {
-    keeper.spend()
-    terminal.add(replace(edit keeper.keys, "").bytes)
-    if keeper.game.oasis.groves().size == 60 and keeper.game.oasis.wells().size == 10 {
-      return keeper
+fn grow_large_village(terminal: net.Conn, edit screen: tui.Pane, seed: Int) -> Typist {
+  var typist = Typist { game: Village.new(seed) }
+  while not typist.game.is_over() {
+    typist.spend()
+    terminal.add(replace(edit typist.keys, "").bytes)
+    if typist.game.oasis.groves().size == 60 and typist.game.oasis.wells().size == 10 {
+      return typist
     }
 
-    for _ in 0..4 { keeper.game.pass_season() }
+    for _ in 0..4 { typist.game.pass_season() }
     terminal.add("y".bytes)
-    wait_for(terminal, edit screen, "Winter, year {keeper.game.year()} ")
+    wait_for(terminal, edit screen, "Winter, year {typist.game.year()} ")
   }
 
   panic("the village never reached 60 groves and 10 wells")
@@ -153,12 +153,12 @@ fn main() {
   // An option can't be added to `program`, so this names it by its path.
   path = Env.get("PROGRAM") else panic("PROGRAM isn't set")
   with_game(exec.any_program(path, ["--seed", "7"]), (terminal, edit screen) => {
-    var keeper = grow_large_village(terminal, edit screen, seed: 7)
+    var typist = grow_large_village(terminal, edit screen, seed: 7)
     time_outlook(terminal, edit screen)
     hold_keys_in_outlook(terminal, edit screen)
 
-    for (plot, _) in keeper.game.oasis.wells() { keeper.try_order(plot, :keep_deep, "s") }
-    terminal.add("o{keeper.keys}".bytes)
+    for (plot, _) in typist.game.oasis.wells() { typist.try_order(plot, :keep_deep, "s") }
+    terminal.add("o{typist.keys}".bytes)
     time_outlook(terminal, edit screen)
     terminal.add("y".bytes)
     wait_for(terminal, edit screen, " deepened.")
