@@ -152,19 +152,16 @@ pub fn App.undo(edit self) {
 }
 
 pub fn App.pass_season(edit self) {
-  // Standing orders are carried out once after each harvest, and at no other time.
+  // One season passes, and the standing orders are carried out only as part of that.
+  claim Village.pass_season.calls.size == 1
   claim if not (old @game).is_over() {
     upkeep.keep_wells_deep.calls.size == Int(old @game.seasons_passed % 4 == 3)
   }
 
-  claim before upkeep.keep_wells_deep(_) { Village.pass_season returned _ }
-
   @before_orders.clear()
-  @game.pass_season()
-  @notice = :quiet
-  if @game.season() == :winter and @game.record.last() is some(entry) {
-    tally = upkeep.keep_wells_deep(edit @game)
-    @notice = :news(words.harvest_news(entry, tally))
+  @notice = match @game.pass_season() {
+    some(ended) => :news(words.harvest_news(ended.entry, ended.tally))
+    none => :quiet
   }
 
   if @game.is_over() {

@@ -91,7 +91,7 @@ fn HandDigger.order(edit self, plot: Plot, order: Order) {
 
 // Returns how many wells the keeper dug, and how many more were due.
 fn HandDigger.pass_season(edit self) -> (Int, Int) {
-  @game.pass_season()
+  village.pass_season_without_upkeep(edit @game)
   if @game.season() != :winter { return (0, 0) }
 
   before = @game
@@ -160,8 +160,8 @@ test "s promises a deepening just where a well has a share, and room to go deepe
 // Returns the first year in which one village harvests more than the other, if there is one.
 fn first_larger_harvest(take one: Village, take other: Village) -> Size? {
   while not one.is_over() {
-    one.pass_season()
-    other.pass_season()
+    _ = one.pass_season()
+    _ = other.pass_season()
     if one.record.last() is some(entry) and other.record.last() is some(without) {
       if entry.harvest > without.harvest { return entry.year }
     }
@@ -190,6 +190,6 @@ test "whenever palms are planted, they first bear in the year that I'm told" {
       none => "The game will end before they bear."
     })
 
-    for edit each in games { each.pass_season() }
+    for edit each in games { _ = each.pass_season() }
   }
 }

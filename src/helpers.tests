@@ -10,7 +10,7 @@ import ./village { Entry, Village, first_well }
 import ./well { Well }
 
 pub fn pass_seasons(edit game: Village, seasons: Int) {
-  for _ in 0..seasons { game.pass_season() }
+  for _ in 0..seasons { _ = game.pass_season() }
 }
 
 pub fn pass_years(edit game: Village, years: Int) { pass_seasons(edit game, 4 * years) }
@@ -32,7 +32,8 @@ pub fn follow(edit game: Village, step: Step) {
       _ = game.order(Plot { column: 10 + east, row: 4 + south }, order) catch _ { return }
     }
     :all_turns(turns) => game.set_all_turns(turns)
-    :wait => game.pass_season()
+    // This leaves standing orders undone, so that even a well that has one can fall far behind.
+    :wait => village.pass_season_without_upkeep(edit game)
   }
 }
 

@@ -45,18 +45,13 @@ fn play_out(start: Village, deepens: Bool) -> Outlook {
     invariant has_each_harvest(start, harvests)
     invariant future.seasons_passed / 4 == start.seasons_passed / 4 + harvests.size
 
-    future.pass_season()
-    if future.season() == :winter {
-      harvests.push(future)
-
-      // As in the game, standing orders are carried out before the player could give any.
-      _ = upkeep.keep_wells_deep(edit future)
-      if low_well_year is none and not future.oasis.low_or_dry_wells().is_empty() {
-        low_well_year = future.years_passed()
-      }
-
-      if deepens { upkeep.deepen_other_wells(edit future) }
+    ended = future.pass_season() else continue
+    harvests.push(ended.harvested)
+    if low_well_year is none and not future.oasis.low_or_dry_wells().is_empty() {
+      low_well_year = future.years_passed()
     }
+
+    if deepens { upkeep.deepen_other_wells(edit future) }
   }
 
   Outlook { harvests, low_well_year }

@@ -118,7 +118,7 @@ test "the outlook comes true in a real game, for as long as the weather is as it
 
   outlook = Outlook(game, assumed)
   for foreseen in outlook.harvests[..9] {
-    pass_seasons(edit game, 4 - Int(game.season()))
+    for _ in Int(game.season())..4 { village.pass_season_without_upkeep(edit game) }
     expect have_fared_alike(game, foreseen)
     helpers.deepen_by_hand(edit game, (_, shaft) => shaft.is_kept_deep)
     if assumed.deepens {

@@ -7,7 +7,7 @@ import ./well { Well }
 // What came of the wells that were due to be deepened.
 pub data Tally { deepened: Size = 0, passed_over: Size = 0 }
 
-// Carries out the standing orders.
+// Carries out the standing orders. Village.pass_season calls this after each harvest.
 pub fn keep_wells_deep(edit game: Village) -> Tally {
   // A village that has given no standing order, or whose game is over, loses nothing by them.
   claim if (old game).is_over() or every site in (old game).oasis.sites {
@@ -87,7 +87,7 @@ fn deepen_low_wells(edit game: Village, kept_deep: Bool) -> Tally {
 
 // The rest of this file defines the terms that the claims use.
 
-spec fn has_kept_up(before: Village, after: Village, kept_deep: Bool) -> Bool {
+pub spec fn has_kept_up(before: Village, after: Village, kept_deep: Bool) -> Bool {
   village.differs_only_in_works(before, after)
     and after.store <= before.store
     and every plot in plots { is_seen_to(before, after, plot, kept_deep) }
@@ -109,7 +109,11 @@ spec fn is_passed_over(before: Village, after: Village, plot: Plot, kept_deep: B
 // store can't pay for it, and that any other plot is as it was.
 spec fn is_seen_to(before: Village, after: Village, plot: Plot, kept_deep: Bool) -> Bool {
   (site, now) = (before.oasis.site(plot), after.oasis.site(plot))
-  if site is :well(was) and is_due(before, plot, kept_deep) and plot.terrain() is :gravel | :silt {
+
+  // No order puts a well in the hills or the pool, but an Oasis could hold one there, and the
+  // claims cover every Oasis. Digging there is refused, so such a well would stay as it is.
+  can_be_dug = plot.terrain() is :gravel | :silt
+  if site is :well(was) and is_due(before, plot, kept_deep) and can_be_dug {
     depth = min(was.bottom, 2000)
     now == :well(Well { ..was, bottom: was.bottom - depth })
       or (now == site and after.store < 4 * depth.ceil_div(1000))

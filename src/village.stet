@@ -6,6 +6,7 @@ import ./land { Plot, plots }
 import ./oasis { Oasis, Site, crop_at, dies_at_harvest, fields_keep_salt }
 import ./orders { Order, Refusal }
 import ./soil { Percent }
+import ./upkeep { Tally }
 import ./well { Well }
 
 part proofs/village
@@ -34,6 +35,15 @@ pub data Entry {
   groves_lost: Size,
   turns_pumped: Size,
   salt_in_fields: Size,
+}
+
+// How a year ended.
+pub data YearEnd {
+  entry: Entry,
+  // The village just after the harvest, before its standing orders were carried out.
+  harvested: Village,
+  // What came of those.
+  tally: Tally,
 }
 
 pub type Village {
@@ -151,8 +161,37 @@ pub fn Village.set_all_turns(edit self, turns: Turns) {
   }
 }
 
-// This does nothing once the game is over.
-pub fn Village.pass_season(edit self) {
+// This is the only way to pass time. Autumn ends with the harvest and then the standing orders, and
+// any other season returns none. It does nothing once the game is over.
+pub fn Village.pass_season(edit self) -> YearEnd? {
+  claim Village.farm_season.calls.size == 1
+  claim fields_keep_salt(old @oasis.soils, @oasis.soils)
+  claim if (old self).is_over() {
+    identical(self, old self)
+  } else {
+    @seasons_passed == old @seasons_passed + 1 and @seed == old @seed and @forecast == old @forecast
+  }
+
+  // Standing orders are carried out once after each harvest, and at no other time.
+  claim (result is not none) == (not (old self).is_over() and old @seasons_passed % 4 == 3)
+  claim upkeep.keep_wells_deep.calls.size == Int(result is not none)
+  claim before upkeep.keep_wells_deep(_) { Village.farm_season returned _ }
+  claim if result is some(ended) {
+    upkeep.has_kept_up(ended.harvested, self, kept_deep: true) and @record.last() == ended.entry
+  }
+
+  year = @year()
+  @farm_season()
+  if @year() == year { return none }
+
+  entry = @record.last() else panic("every harvest is recorded")
+  harvested = self
+  tally = upkeep.keep_wells_deep(edit self)
+  YearEnd { entry, harvested, tally }
+}
+
+// Passes a season's weeks, and closes the year after autumn's.
+fn Village.farm_season(edit self) {
   claim fields_keep_salt(old @oasis.soils, @oasis.soils)
 
   claim if (old self).is_over() {

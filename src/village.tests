@@ -1,13 +1,16 @@
 import ./helpers { Step, follow, pass_seasons, pass_years }
 import ./outlook { Assumptions, Outlook }
-import ./upkeep
+
+// A model that digs by hand passes time with this, so that the game's own deepening has no part in
+// it.
+pub fn pass_season_without_upkeep(edit game: Village) { game.farm_season() }
 
 test "the first harvest comes after autumn, and goes into the record" {
   var village = Village.new(1)
   pass_seasons(edit village, 3)
   expect village.season() == :autumn and village.record.is_empty() and village.store == 80
 
-  village.pass_season()
+  pass_seasons(edit village, 1)
   expect village.year() == 2 and village.season() == :winter
   expect village.record == [
     Entry {
@@ -152,6 +155,20 @@ test "whatever is ordered, fields get whole turns, and only from wells in reach"
   }
 }
 
+test "autumn alone ends a year, with the harvest and then the standing orders" {
+  var village = helpers.crowded_village()
+  for plot in helpers.neighbors { _ = village.order(plot, :keep_deep) }
+  for _ in 0..3 { expect village.pass_season() is none }
+
+  var by_hand = copy village
+  ended = village.pass_season() else panic("it was autumn")
+  pass_season_without_upkeep(edit by_hand)
+  expect ended.harvested == by_hand and ended.entry == by_hand.record[3]
+
+  helpers.deepen_by_hand(edit by_hand, (_, _) => true)
+  expect village == by_hand and ended.tally == Tally { deepened: 4 }
+}
+
 // These tests of standing orders are here since only this module can make up a village.
 
 fn kept_well(bottom: Int) -> Site { :well(Well { bottom, is_kept_deep: true }) }
@@ -165,7 +182,7 @@ test "a standing order at the bedrock, or too dear, is passed over for a later o
   place.set_site(dear, kept_well(5000))
   place.set_site(cheap, kept_well(500))
   var village = Village { seed: 1, oasis: place, store: each(4, 7) }
-  expect upkeep.keep_wells_deep(edit village) == upkeep.Tally { deepened: 1, passed_over: 2 }
+  expect upkeep.keep_wells_deep(edit village) == Tally { deepened: 1, passed_over: 2 }
   expect village.store < 4
   expect [spent, dear, cheap].map(plot => village.oasis.site(plot))
     == [kept_well(0), kept_well(5000), kept_well(0)]
@@ -178,7 +195,7 @@ test "a standing order digs only under a meter of water, with a share, and while
   bottom = place.aquifer.level(first_well) - water
   place.set_site(first_well, :well(Well { bottom, share, is_kept_deep: true }))
   var village = Village { seed: 1, oasis: place, families }
-  expect upkeep.keep_wells_deep(edit village) == upkeep.Tally { deepened: count }
+  expect upkeep.keep_wells_deep(edit village) == Tally { deepened: count }
   expect village.store == 80 - 8 * count
 }
 

@@ -72,7 +72,7 @@ fn grow_large_village(terminal: net.Conn, edit screen: tui.Pane, seed: Int) -> T
       return typist
     }
 
-    for _ in 0..4 { typist.game.pass_season() }
+    for _ in 0..4 { _ = typist.game.pass_season() }
     terminal.add("y".bytes)
     wait_for(terminal, edit screen, "Winter, year {typist.game.year()} ")
   }
