@@ -10,8 +10,8 @@ pub data Assumptions { has_drought: Bool = false, deepens: Bool = false }
 pub type Outlook {
   // The village just after each coming harvest, before any deepening, even by a standing order.
   pub readonly harvests: List<Village>,
-  // The first of those years in which a well is still low or dry after the standing orders.
-  low_well_year: Size?,
+  // The first of those years in which each warning is true, for the warnings that ever are.
+  first_years: Map<Warning, Size>,
 } where harvests.size > 0
 
 pub table Warning | title: Str {
@@ -19,6 +19,17 @@ pub table Warning | title: Str {
   salt            | "Salt hurts"
   palms_die       | "Palms die"
   small_pool      | "Pool under 40%"
+}
+
+// This is asked as each year ends, after the standing orders. So a well that they've mended isn't
+// warned of, but one that's left to the deepening switch is.
+fn Warning.is_true_of(self, future: Village) -> Bool {
+  match self {
+    :low_well => not future.oasis.low_or_dry_wells().is_empty()
+    :salt => future.oasis.groves_hurt_by_salt() > 0
+    :palms_die => future.record.last() is some(entry) and entry.groves_lost > 0
+    :small_pool => future.oasis.aquifer.pool_percent() < goal_pool_percent
+  }
 }
 
 pub fn Outlook.new(game: Village, assumed: Assumptions) -> Outlook {
@@ -39,7 +50,7 @@ fn play_out(start: Village, deepens: Bool) -> Outlook {
   proved require not start.is_over()
   claim runs_to_the_end(start, result.harvests)
 
-  var future = start, harvests = List<Village>(), low_well_year: Size? = none
+  var future = start, harvests = List<Village>(), first_years = Map<Warning, Size>()
   while not future.is_over() {
     // Each harvest so far is listed, and the copy is in the year after the last of them.
     invariant has_each_harvest(start, harvests)
@@ -47,14 +58,16 @@ fn play_out(start: Village, deepens: Bool) -> Outlook {
 
     ended = future.pass_season() else continue
     harvests.push(ended.harvested)
-    if low_well_year is none and not future.oasis.low_or_dry_wells().is_empty() {
-      low_well_year = future.years_passed()
+    for warning in Warning.all {
+      if not first_years.has(warning) and warning.is_true_of(future) {
+        first_years[warning] = ended.entry.year
+      }
     }
 
     if deepens { upkeep.deepen_other_wells(edit future) }
   }
 
-  Outlook { harvests, low_well_year }
+  Outlook { harvests, first_years }
 }
 
 // The village as it would be when the game ends.
@@ -65,21 +78,7 @@ pub fn Outlook.last_year(self) -> Entry {
 }
 
 // Returns the year of the first coming harvest at which a warning is true, if there is one.
-pub fn Outlook.first_year(self, warning: Warning) -> Size? {
-  match warning {
-    :low_well => @low_well_year
-    :salt => @first_year_when(future => future.oasis.groves_hurt_by_salt() > 0)
-    :palms_die =>
-      @first_year_when(future => future.record.last() is some(entry) and entry.groves_lost > 0)
-    :small_pool =>
-      @first_year_when(future => future.oasis.aquifer.pool_percent() < goal_pool_percent)
-  }
-}
-
-fn Outlook.first_year_when(self, is_true_of: fn(Village) -> Bool) -> Size? {
-  future = try @harvests.first_where(each => is_true_of(each))
-  future.years_passed()
-}
+pub fn Outlook.first_year(self, warning: Warning) -> Size? { @first_years.get(warning) }
 
 // Says that these are the harvests of this year and the ones after it, with none left out.
 spec fn has_each_harvest(start: Village, harvests: [Village]) -> Bool {
