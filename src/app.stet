@@ -1,13 +1,12 @@
 // The state of the interface, and what the player can do to it. This knows nothing about the
-// screen.
+// screen, and takes its wording from messages.stet.
 import ./land { Column, Plot, Row }
+import ./messages
 import ./orders { Order }
 import ./outlook { Assumptions }
 import ./preview { Preview }
 import ./upkeep
 import ./village { Village }
-import ./well { Well }
-import ./words
 
 pub type App {
   pub readonly game: Village,
@@ -83,41 +82,13 @@ pub fn App.order(edit self, order: Order) {
   }
 
   before = Frozen.of(@game)
-  cost = @game.order(@cursor, order) catch refusal {
-    @notice = :refusal(refusal.message)
+  cost = @game.order(@cursor, order) catch reason {
+    @notice = :refusal(messages.refusal(reason))
     return
   }
 
   @before_orders.push((before, @cursor))
-  @notice = :news(outcome(order, @cursor, @game, cost))
-}
-
-fn outcome(order: Order, plot: Plot, game: Village, cost: Size) -> Text {
-  match game.oasis.site(plot) {
-    :well(shaft) if order == :dig =>
-      "Dug down to {words.meters(plot.ground() - shaft.bottom)}, for {cost} baskets."
-    :well(shaft) if order == :keep_deep => standing_order_news(shaft)
-    :well(shaft) => "This well may give {words.turns(shaft.share)} a week."
-    :grove(_) if order == :plant =>
-      "Planted palms, for {cost} baskets. {first_crop_news(game.first_crop_year())}"
-    :grove(palms) => "This grove is to have {words.turns(palms.turns)} a week."
-    :bare | :dead_palms => "Cleared the plot. Press u if that was a slip."
-  }
-}
-
-fn standing_order_news(shaft: Well) -> Text {
-  if not shaft.is_kept_deep { return "This well is no longer kept deep." }
-  if shaft.bottom == 0 { return "The order is given, but this well can go no deeper." }
-  if shaft.share == 0 {
-    return "The order is given, but this well won't be deepened while its share is 0."
-  }
-
-  "This well is to be deepened after any harvest that leaves it low or dry."
-}
-
-fn first_crop_news(year: Size) -> Text {
-  if year > village.term_years { return "The game will end before they bear." }
-  "They'll first bear in year {year}."
+  @notice = :news(messages.order_news(order, @cursor, @game, cost))
 }
 
 // Gives every grove the turns of the one under the cursor.
@@ -125,13 +96,13 @@ pub fn App.copy_turns(edit self) {
   claim is_refused_or_undoable(old self, self)
 
   :grove(palms) = @game.oasis.site(@cursor) else {
-    @notice = :refusal("Move to a grove, to give its turns to all the others.")
+    @notice = :refusal(messages.no_turns_to_copy)
     return
   }
 
   @before_orders.push((Frozen.of(@game), @cursor))
   @game.set_all_turns(palms.turns)
-  @notice = :news("Every grove is to have {words.turns(palms.turns)} a week.")
+  @notice = :news(messages.all_turns_news(palms.turns))
 }
 
 pub fn App.undo(edit self) {
@@ -142,13 +113,13 @@ pub fn App.undo(edit self) {
   }
 
   (game, cursor) = @before_orders.pop() else {
-    @notice = :refusal("Only this season's orders can be taken back.")
+    @notice = :refusal(messages.nothing_to_undo)
     return
   }
 
   @game = game.value
   @cursor = cursor
-  @notice = :news("Took that order back.")
+  @notice = :news(messages.undone)
 }
 
 pub fn App.pass_season(edit self) {
@@ -160,13 +131,13 @@ pub fn App.pass_season(edit self) {
 
   @before_orders.clear()
   @notice = match @game.pass_season() {
-    some(ended) => :news(words.harvest_news(ended.entry, ended.tally))
+    some(ended) => :news(messages.harvest_news(ended.entry, ended.tally))
     none => :quiet
   }
 
   if @game.is_over() {
     @page = :record
-    @notice = :news("Your time as keeper is over. Press n for a new village.")
+    @notice = :news(messages.game_over)
   }
 }
 

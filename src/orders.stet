@@ -17,18 +17,17 @@ const share_step = 2
 // order, or takes that away.
 pub type Order = dig | plant | clear | more | less | keep_deep
 
-pub table Refusal | message: Str {
-  in_hills        | "The hills are solid rock."
-  in_pool         | "The bed of the pool belongs to everyone."
-  occupied        | "That plot is in use. Clear it first."
-  at_bedrock      | "That well is down to the bedrock."
-  already_bare    | "There's nothing here to clear."
-  nothing_to_set  | "Move to a grove or a well to change its turns."
-  at_most         | "That's as many turns as it can take."
-  at_least        | "It has no turns left to take away."
-  not_a_well      | "Only a well can be kept deep. Move to one first."
-  too_dear        | "There aren't enough dates in the store to pay for that."
-}
+pub type Refusal =
+  | in_hills
+  | in_pool
+  | occupied
+  | at_bedrock
+  | already_bare
+  | nothing_to_set
+  | at_most
+  | at_least
+  | not_a_well
+  | too_dear
 
 // What an order would leave on its plot.
 pub data Plan { site: Site, cost: Size = 0 }

@@ -5,6 +5,7 @@ import ./app { App, Lens }
 import ./cutaway
 import ./help
 import ./land { Plot }
+import ./layout { min_columns, min_rows }
 import ./map { Scale }
 import ./oasis { Oasis }
 import ./outlook { Assumptions }
@@ -14,9 +15,6 @@ import ./sidebar
 import ./summary
 import ./village { Village }
 import ./words
-
-const min_columns = 80
-const min_rows = 24
 
 // This runs again after every key or timer, so change the state only inside a handler, such as
 // `if ui.is_pressed(…)` or `if ui.every(…)`.
