@@ -9,6 +9,9 @@ pub const max_turns = 6
 // Enough for a usual year, but with nothing over to rinse the soil.
 pub const customary_turns = 3
 
+// Palms bear nothing until they're this many years old. The help gives it in words.
+pub const bearing_age = 3
+
 const weeks_per_year = 4 * weeks_per_season
 
 // Palms that get no more than this percentage of their water bear nothing.
@@ -56,10 +59,10 @@ pub fn Grove.is_short(self) -> Bool { @last_turns is some(given) and given < @la
 
 // Returns how much of a full crop palms of this age can bear.
 pub fn Grove.maturity(self) -> Percent {
-  match @years_old() {
-    0..=2 => 0
-    3 => 40
-    4 => 70
+  if @years_old() < bearing_age { return 0 }
+  match @years_old() - bearing_age {
+    0 => 40
+    1 => 70
     else => 100
   }
 }

@@ -1,7 +1,7 @@
 // All that the message line says, about an order or a harvest.
+import ./grove { Turns }
 import ./land { Plot }
 import ./layout { message_width }
-import ./grove { Turns }
 import ./orders { Order, Refusal }
 import ./upkeep { Tally }
 import ./village { Entry, Village }

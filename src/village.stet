@@ -78,7 +78,9 @@ pub fn Village.season(self) -> Season { Season.all[@seasons_passed % 4] }
 
 // The year of the first harvest at which palms that are planted now will be old enough to bear.
 pub fn Village.first_crop_year(self) -> Size {
-  @year() + if @season() == :winter { 2 } else { 3 }
+  // Only palms that are planted in winter are a whole year old at this year's harvest.
+  year_old_in = if @season() == :winter { @year() } else { @year() + 1 }
+  year_old_in + grove.bearing_age - 1
 }
 
 pub fn Village.weather(self) -> Weather {
