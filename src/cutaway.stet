@@ -4,15 +4,12 @@ import ./aquifer
 import ./land { Plot, Row, meter }
 import ./map { gutter }
 import ./oasis { Oasis }
-import ./paint { Tint }
+import ./paint { Tint, eighths }
 import ./soil
 import ./well
 
 // The depth of the pool at its first size.
 const full_pool_depth = 3 * meter
-
-// A cell whose lower eighths, from none to all, are in the ink's color.
-pub const eighths: List<Text> = [" ", "▁", "▂", "▃", "▄", "▅", "▆", "▇", "█"]
 
 // Brackish water is drawn with grains of salt, which can be seen on any terminal. These fill a
 // cell's lower quarters, from none to all.

@@ -1,5 +1,5 @@
-// The game's colors. Pictures set both the ink and the background, so they look the same on a light
-// terminal and a dark one.
+// The colors and the blocks that the game's pictures are drawn with. Pictures set both the ink and
+// the background, so they look the same on a light terminal and a dark one.
 import extra/tui { Color, Style }
 
 pub data Tint { red: u8, green: u8, blue: u8 }
@@ -22,6 +22,9 @@ pub const abyss = Tint { red: 70, green: 16, blue: 52 }
 pub const warning = Tint { red: 170, green: 40, blue: 190 }
 pub const alarm = Tint { red: 220, green: 30, blue: 30 }
 pub const gold = Tint { red: 255, green: 226, blue: 60 }
+
+// A cell whose lower eighths, from none to all, are in the ink's color.
+pub const eighths: List<Text> = [" ", "▁", "▂", "▃", "▄", "▅", "▆", "▇", "█"]
 
 pub fn Tint.color(self) -> Color { :rgb(@red, @green, @blue) }
 

@@ -1,8 +1,7 @@
 // The village record, which sets each year's harvest beside the size of the pool.
 import extra/term_ui as ui
 import extra/tui { Color, Frame, Run, Style }
-import ./cutaway { eighths }
-import ./paint
+import ./paint { eighths }
 import ./verdict { Verdict, goal_families, goal_pool_percent }
 import ./village { Entry, Village, term_years }
 import ./words
@@ -83,8 +82,8 @@ fn coming_cell(filled: Size, has_pool: Bool) -> (Text, Style) {
   }
 }
 
-// Shows the goal, and at the end the verdict.
-pub fn standing(game: Village) {
+// Shows how near the village is to its goals, under the verdict once the game is over.
+pub fn verdict_and_goals(game: Village) {
   if verdict.of(game) is some(judged) {
     verdict_title(judged)
     ui.text(judged.story)

@@ -8,6 +8,7 @@ import ./oasis { Oasis }
 import ./orders { Order }
 import ./village { Village }
 import ./well { Well }
+import ./widgets { fact, heading }
 import ./words
 
 pub const width = 28
@@ -16,17 +17,6 @@ pub fn show(game: Village, cursor: Plot) {
   // A fixed height keeps the rest from jumping as the cursor moves.
   ui.column(height: :fixed(8), () => plot_facts(game, cursor))
   village_facts(game)
-}
-
-pub fn heading(title: Str) {
-  ui.label(title, style: Style { bold: true, underline: true })
-}
-
-pub fn fact(name: Str, value: Str, is_bad: Bool = false) {
-  ui.row(() => {
-    ui.label(name, width: :fill)
-    ui.label(value, style: Style { color: if is_bad { :red } else { :usual }, bold: true })
-  })
 }
 
 fn plot_facts(game: Village, plot: Plot) {

@@ -5,8 +5,8 @@ import ./climate { Weather }
 import ./outlook { Assumptions, Warning }
 import ./preview { Preview }
 import ./record
-import ./sidebar
 import ./verdict
+import ./widgets { fact, heading }
 import ./words
 
 pub fn assumptions(assumed: Assumptions, this_year: Weather) {
@@ -58,11 +58,11 @@ pub fn ending(preview: Preview) {
 }
 
 pub fn warnings(preview: Preview) {
-  sidebar.heading("Warnings")
+  heading("Warnings")
   for warning in Warning.all {
     match preview.outlook.first_year(warning) {
-      some(year) => sidebar.fact(warning.title, "year {year}", is_bad: true)
-      none => sidebar.fact(warning.title, "never")
+      some(year) => fact(warning.title, "year {year}", is_bad: true)
+      none => fact(warning.title, "never")
     }
   }
 }

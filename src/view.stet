@@ -14,6 +14,7 @@ import ./record
 import ./sidebar
 import ./summary
 import ./village { Village }
+import ./widgets { heading }
 import ./words
 
 // This runs again after every key or timer, so change the state only inside a handler, such as
@@ -116,13 +117,13 @@ fn oasis_page(edit state: App, scale: Scale) {
 
 fn record_page(edit state: App) {
   ui.row(gap: 2, padding: (1, 0), () => {
-    sidebar.heading("The village record")
+    heading("The village record")
     record.legend()
   })
 
   ui.row(height: :percent(45), gap: 1, () => {
     ui.canvas((edit frame) => record.draw_chart(edit frame, state.game.record))
-    ui.column(width: :fixed(sidebar.width), () => record.standing(state.game))
+    ui.column(width: :fixed(sidebar.width), () => record.verdict_and_goals(state.game))
   })
 
   record.scroll_back(edit state.record_top)
@@ -159,7 +160,7 @@ fn outlook_page(edit state: App, scale: Scale) {
 fn overview(edit preview: Preview, game: Village, assumed: Assumptions) {
   header(game)
   ui.row(gap: 2, padding: (1, 0), () => {
-    sidebar.heading("The outlook")
+    heading("The outlook")
     record.legend(has_coming_years: true)
   })
 
