@@ -28,7 +28,9 @@ fn Layer.tint(self) -> Tint {
   }
 }
 
-// What a cell that's all one layer holds. Only the grains can be seen on a terminal with color.
+// The character for a cell that's all one layer. These tell the layers apart on a terminal without
+// color. With color, each is drawn in its background's own tint and so can't be seen, apart from
+// the grains, which are white.
 fn Layer.fill(self) -> Str {
   match self {
     :sky => " "
@@ -141,13 +143,18 @@ fn smoothed(slice: [Plot], x: Int, plot_width: Size, height: fn(Plot) -> Int) ->
 
 // Splits a cell at the top of the water if that's in it, and otherwise at its lowest boundary.
 fn cell(core: Core, base: Int, height: Int) -> (Text, Style) {
+  // The layer at the middle of each eighth of the cell, from the bottom up.
   layers = List.filled_by(8, at => core.layer(base + (2 * at + 1) * height / 16))
-  split = layers.find_where(layer => if layers[0].is_wet() { not layer.is_wet() } else { false })
-    else layers.find_where(layer => layer != layers[0])
-    else 8
-  (lower, upper) = (layers[(split - 1) / 2], layers[min((split + 7) / 2, 7)])
-  lower.under(upper, split)
+  bottom = layers[0]
+  split = layers.find_where(layer => bottom.is_wet() and not layer.is_wet())
+    else layers.find_where(layer => layer != bottom)
+    else return bottom.under(bottom, 8)
+  middle(layers[..split]).under(middle(layers[split..]), split)
 }
+
+// A cell has only two colors, so each side of its split can show only one layer. That's the one at
+// its middle, which is the commoner if it has two, or the lower if they tie.
+fn middle(layers: [Layer]) -> Layer { layers[(layers.size - 1) / 2] }
 
 fn draw_site(edit frame: Frame, place: Oasis, plot: Plot, window: Window, core: Core, x: Int) {
   (column, surface) = (gutter + x, window.row_at(plot.ground()) - 1)
