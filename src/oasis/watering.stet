@@ -15,17 +15,10 @@ fn Oasis.water_groves(edit self, week: Size) -> List<Size> {
 
   claim rota.deal.calls.size == 1
   claim every rota.deal(supplies, salinities, requests, _, rota_week) returned dealt {
+    (wells, groves) = ((old self).wells(), (old self).groves())
     rota_week == week
-      and describes_salt(salinities, requests, old self, (old self).wells(), (old self).groves())
-      and has_followed(
-        dealt,
-        supplies,
-        requests,
-        old self,
-        self,
-        (old self).wells(),
-        (old self).groves(),
-      )
+      and describes(supplies, salinities, requests, old self, wells, groves)
+      and has_delivered(dealt, old self, self, wells, groves)
   }
 
   claim every one in plots {
@@ -47,7 +40,18 @@ fn Oasis.water_groves(edit self, week: Size) -> List<Size> {
   dealt = rota.deal(supplies, salinities, requests, edit queue, week)
   turns = @carry_turns(dealt, wells, groves)
   @keep_queue(queue, groves)
-  proof week_is_fair(old self, self, dealt, supplies, requests, wells, groves, first_queue, queue)
+  proof week_is_fair(
+    old self,
+    self,
+    dealt,
+    supplies,
+    salinities,
+    requests,
+    wells,
+    groves,
+    first_queue,
+    queue,
+  )
   turns
 }
 
@@ -176,52 +180,41 @@ fn Oasis.carry_turn(edit self, from: Plot, source: Well, to: Plot) {
 
 // The rest of this file defines the terms that the claims use.
 
-// Says that the rota was told what each well can give, what each grove wants, and which are in
-// reach.
+// Says that the rota was told what each well can give and how salty that is, and what each grove
+// wants, how salty its field is, and which wells are in its reach.
 spec fn describes(
   supplies: [Size],
-  requests: [Request],
-  place: Oasis,
-  wells: [(Plot, Well)],
-  groves: [(Plot, Grove)],
-) -> Bool {
-  supplies.size == wells.size
-    and requests.size == groves.size
-    and (every at, (plot, source) in wells {
-      supplies[at] == source.supply(place.aquifer.level(plot))
-    })
-    and every at, (field, palms) in groves {
-      requests[at].turns == palms.turns and every each, (plot, _) in wells {
-        requests[at].wells.has(each) == well.reaches(plot, field)
-      }
-    }
-}
-
-// Says that the rota was told how salty each well and each field is.
-spec fn describes_salt(
   salinities: [Size],
   requests: [Request],
   place: Oasis,
   wells: [(Plot, Well)],
   groves: [(Plot, Grove)],
 ) -> Bool {
-  salinities.size == wells.size
+  supplies.size == wells.size
+    and salinities.size == wells.size
     and requests.size == groves.size
-    and (every at, (_, source) in wells { salinities[at] == salt_in_turn(source.bottom) })
-    and every at, (field, _) in groves { requests[at].salt == place.soil(field).salt }
+    and (every at, (plot, source) in wells {
+      supplies[at] == source.supply(place.aquifer.level(plot))
+        and salinities[at] == salt_in_turn(source.bottom)
+    })
+    and every at, (field, palms) in groves {
+      requests[at].turns == palms.turns
+        and requests[at].salt == place.soil(field).salt
+        and every each, (plot, _) in wells {
+          requests[at].wells.has(each) == well.reaches(plot, field)
+        }
+    }
 }
 
-// Says also that each grove got the water and the salt of just the turns that it was dealt.
-spec fn has_followed(
+// Says that each grove got the water and the salt of just the turns that it was dealt.
+spec fn has_delivered(
   dealt: [Turn],
-  supplies: [Size],
-  requests: [Request],
   before: Oasis,
   after: Oasis,
   wells: [(Plot, Well)],
   groves: [(Plot, Grove)],
 ) -> Bool {
-  describes(supplies, requests, before, wells, groves) and every at, (plot, _) in groves {
+  every at, (plot, _) in groves {
     poured(before, after, plot) == turns_to(dealt, at) * turn_water
       and after.soil(plot).salt_received
         == before.soil(plot).salt_received + salt_brought(dealt, wells, at)

@@ -76,17 +76,10 @@ pub fn Oasis.pass_week(edit self, week: Size, season: Season, weather: Weather) 
   // The rota is dealt for the real wells and groves, and the fields get just what it gives them.
   claim rota.deal.calls.size == 1
   claim every rota.deal(supplies, salinities, requests, _, rota_week) returned dealt {
+    (wells, groves) = ((old self).wells(), (old self).groves())
     rota_week == week
-      and describes_salt(salinities, requests, old self, (old self).wells(), (old self).groves())
-      and has_followed(
-        dealt,
-        supplies,
-        requests,
-        old self,
-        self,
-        (old self).wells(),
-        (old self).groves(),
-      )
+      and describes(supplies, salinities, requests, old self, wells, groves)
+      and has_delivered(dealt, old self, self, wells, groves)
   }
 
   // Groves that draw on the same wells go short together.

@@ -4,6 +4,7 @@ part of oasis
 
 proof fn same_wells_draw_alike(
   supplies: [Size],
+  salinities: [Size],
   requests: [Request],
   place: Oasis,
   wells: [(Plot, Well)],
@@ -11,7 +12,8 @@ proof fn same_wells_draw_alike(
   one: Size,
   other: Size,
 ) {
-  require describes(supplies, requests, place, wells, groves), lists_wells(wells, place.sites)
+  require describes(supplies, salinities, requests, place, wells, groves)
+  require lists_wells(wells, place.sites)
   require one < groves.size, other < groves.size
   claim if have_same_wells(place, groves[one].0, groves[other].0) {
     rota.draw_alike(supplies, requests, one, other)
@@ -27,6 +29,7 @@ proof fn week_is_fair(
   after: Oasis,
   dealt: [Turn],
   supplies: [Size],
+  salinities: [Size],
   requests: [Request],
   wells: [(Plot, Well)],
   groves: [(Plot, Grove)],
@@ -34,7 +37,8 @@ proof fn week_is_fair(
   queue: [Size],
 ) {
   require lists_wells(wells, before.sites), lists_groves(groves, before.sites)
-  require has_followed(dealt, supplies, requests, before, after, wells, groves)
+  require describes(supplies, salinities, requests, before, wells, groves)
+  require has_delivered(dealt, before, after, wells, groves)
   require rota.is_possible(dealt, supplies, requests),
     rota.shares_shortages(dealt, supplies, requests)
   require rota.rotates_odd_turns(dealt, supplies, requests, first_queue, queue)
@@ -50,6 +54,6 @@ proof fn week_is_fair(
   prove every one, (first, _) in groves {
     every other, (second, _) in groves { is_fair_week(before, after, first, second) }
   } by {
-    same_wells_draw_alike(supplies, requests, before, wells, groves, one, other)
+    same_wells_draw_alike(supplies, salinities, requests, before, wells, groves, one, other)
   }
 }
