@@ -3,7 +3,7 @@
 import ./aquifer { Aquifer }
 import ./climate { Season, Weather }
 import ./grove { Grove }
-import ./land { Plot, plot_count, plots }
+import ./land { Plot, PlotIndex, plot_count, plots }
 import ./rota { Request, Turn, place_in, turns_from, turns_to }
 import ./soil { Soil, keeps_salt_unless_drained }
 import ./well { Well, salt_in_turn, turn_water }
