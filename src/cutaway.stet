@@ -146,9 +146,9 @@ fn cell(core: Core, base: Int, height: Int) -> (Text, Style) {
   // The layer at the middle of each eighth of the cell, from the bottom up.
   layers = List.filled_by(8, at => core.layer(base + (2 * at + 1) * height / 16))
   bottom = layers[0]
-  split = layers.find_where(layer => bottom.is_wet() and not layer.is_wet())
-    else layers.find_where(layer => layer != bottom)
-    else return bottom.under(bottom, 8)
+  water_top = if bottom.is_wet() { layers.find_where(layer => not layer.is_wet()) } else { none }
+  boundary = water_top else layers.find_where(layer => layer != bottom)
+  split = boundary else return bottom.under(bottom, 8)
   middle(layers[..split]).under(middle(layers[split..]), split)
 }
 
