@@ -166,7 +166,15 @@ pub fn Village.set_all_turns(edit self, turns: Turns) {
 // This is the only way to pass time. Autumn ends with the harvest and then the standing orders, and
 // any other season returns none. It does nothing once the game is over.
 pub fn Village.pass_season(edit self) -> YearEnd? {
+  // It passes one season, of which farm_season's claims say more, and no other weeks or harvest.
   claim Village.farm_season.calls.size == 1
+  claim before Village.farm_season(start) { identical(start, old self) }
+  claim Oasis.pass_week.calls.size == if (old self).is_over() { 0 } else { 12 }
+  claim Oasis.harvest.calls.size == Int(result is not none)
+  claim if result is none {
+    (@store, @families, @record) == old (@store, @families, @record) and Oasis.set_site never called
+  }
+
   claim fields_keep_salt(old @oasis.soils, @oasis.soils)
   claim if (old self).is_over() {
     identical(self, old self)
